@@ -1,0 +1,21 @@
+# Notes
+
+## Open questions about the spec
+- Does a recording that fits *every* detail also "fit all but one"? The game takes the strictest
+  reading: the right recording misses exactly one detail, and every other misses two or more.
+- Is goodwill the caller's or the whole audience's? Here each caller has their own, and what's left
+  of it becomes listeners, so one bad call doesn't end the show.
+
+## Rules that must always hold
+1. **Every request has one answer.** Once I've heard all of a caller's details, exactly one
+   recording fits all but one of them, and that's the record they want.
+2. **I can find out why they were wrong.** The mistaken detail comes from a link that I can follow
+   in the library, starting from the right recording.
+3. **Browsing is free.** Only a new question or a new wrong record costs goodwill, and I'm never
+   charged twice for the same one.
+4. **Care is never punished.** I can always afford to hear every detail and then play the right
+   record, and that always wins listeners.
+5. **The tally is honest.** It counts each call once, and a question or a wrong record never raises it.
+6. **The same seed gives the same show,** whatever I press and whenever I play.
+7. **The library never contradicts itself.** Nobody sings for a band that they weren't in, and no
+   cover is older than its original.
