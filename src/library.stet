@@ -1,11 +1,17 @@
 // The station's record library: what's on its shelves, and how the entries refer to one another.
+import ./subjects { Subject }
 
 pub type PersonId = index of Library.people
 pub type ArtistId = index of Library.artists
+pub type AlbumId = index of Library.albums
+pub type RecordingId = index of Library.recordings
 
 pub type Voice = woman | man
 pub type Role = vocals | guitar | keyboards | bass | drums
 pub type Genre = folk | soul | rock | country | pop | blues | jazz | reggae
+pub type Pace = slow | steady | fast
+pub type Sleeve = red | orange | yellow | green | blue | purple | black | white
+pub type Sound = saxophone | whistling | harmonica | strings | organ | handclaps | flute | banjo
 
 pub table Town | title: Str {
   ashby        | "Ashby"
@@ -26,7 +32,42 @@ pub data Stint { person: PersonId, role: Role, first_year: Int, last_year: Int }
 // A band, or a solo act, whose lineup is one singer.
 pub data Artist { name: Text, genre: Genre, town: Town, lineup: List<Stint> }
 
-pub data Library { people: List<Person> = [], artists: List<Artist> = [] }
+// A compilation has only reissues of recordings that first came out on other albums.
+pub data Album {
+  title: Text,
+  artist: ArtistId,
+  year: Int,
+  sleeve: Sleeve,
+  is_compilation: Bool,
+  tracks: List<RecordingId> = [],
+}
+
+// A recording's index card. It repeats some facts of its album, artist and singer, so that a
+// caller's details can be checked against the card alone.
+pub data Recording {
+  title: Text,
+  subject: Subject,
+  // The song's first recording, which is this one unless it's a cover.
+  original: RecordingId,
+  artist: ArtistId,
+  town: Town,
+  genre: Genre,
+  singer: PersonId,
+  voice: Voice,
+  // The album that it first came out on. A reissue doesn't change the year or the sleeve.
+  album: AlbumId,
+  year: Int,
+  sleeve: Sleeve,
+  pace: Pace,
+  sound: Sound,
+}
+
+pub data Library {
+  people: List<Person> = [],
+  artists: List<Artist> = [],
+  albums: List<Album> = [],
+  recordings: List<Recording> = [],
+}
 
 pub fn Artist.is_solo(self) -> Bool { @lineup.size == 1 }
 
@@ -43,4 +84,34 @@ pub fn Library.career(self, person: PersonId) -> List<(ArtistId, Stint)> {
   }
 
   career.sorted_by(((_, stint)) => stint.first_year)
+}
+
+// The recordings that pass a test, earliest first.
+pub fn Library.recordings_where(self, passes: fn(Recording) -> Bool) -> List<RecordingId> {
+  var found = List<RecordingId>()
+  for id: RecordingId, recording in @recordings {
+    if passes(recording) { found.push(id) }
+  }
+
+  found
+}
+
+// The albums that pass a test, earliest first.
+pub fn Library.albums_where(self, passes: fn(Album) -> Bool) -> List<AlbumId> {
+  var found = List<AlbumId>()
+  for id: AlbumId, album in @albums {
+    if passes(album) { found.push(id) }
+  }
+
+  found
+}
+
+// The song's other recordings, earliest first.
+pub fn Library.other_versions(self, id: RecordingId) -> List<RecordingId> {
+  @recordings_where(other => other.original == id.original).filter(other => other != id)
+}
+
+// The compilations that have this recording.
+pub fn Library.reissues(self, id: RecordingId) -> List<AlbumId> {
+  @albums_where(album => album.is_compilation and album.tracks.has(id))
 }

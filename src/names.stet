@@ -1,6 +1,7 @@
 // Invents names. Each kind is dealt from a shuffled deck, so no name is used twice in a library.
 import random { Rng }
 import ./library { Voice }
+import ./subjects { Subject }
 
 const women = """
   Ada Bernice Carla Connie Delia Dot Edie Faye Gloria Hattie Ines Iris June Kitty Lena Lorna Mavis
@@ -37,6 +38,25 @@ const band_nouns = """
   Arrows Lodgers
   """
 
+const album_adjectives = """
+  Late Second Quiet Open Small Bright Foreign Private Early Heavy Plain Golden Loose Northbound Fair
+  Strange
+  """
+
+const album_nouns = """
+  Hours Weather Rooms Country Mercies Company Water Windows Manners Avenues Promises Furniture Tides
+  Errands
+  """
+
+// Each * stands for a word or a name.
+const song_patterns = [
+  "The Last *", "Goodbye, *", "* Blues", "My Old *", "Hey, *!", "Little *", "* Waltz", "Blue *",
+  "That * Again", "Midnight *", "Sweet *", "* Serenade", "Lonesome *", "One More *", "Nobody's *",
+  "* Lullaby", "Oh, *", "Sunday *",
+]
+
+const compilation_patterns = ["Best of *", "* Gold", "* Revisited", "Simply *"]
+
 pub type Deck { cards: List<Text> }
 
 pub fn Deck.new(take cards: List<Text>, edit rng: Rng) -> Deck {
@@ -70,3 +90,27 @@ pub fn Names.person(edit self, voice: Voice, edit rng: Rng) -> Text {
 }
 
 pub fn Names.band(edit self) -> Text { "The {@band_adjectives.deal()} {@band_nouns.deal()}" }
+
+pub type Titles { songs: List<Deck>, albums: Deck }
+
+pub fn Titles.new(edit rng: Rng) -> Titles {
+  var songs = List<Deck>()
+  for subject in Subject.all {
+    words = word_list(subject.title_words)
+    titles = song_patterns.flat_map(pattern => words.map(word => pattern.replace("*", word)))
+    songs.push(Deck(titles, edit rng))
+  }
+
+  nouns = word_list(album_nouns)
+  albums = word_list(album_adjectives).flat_map(first => nouns.map(noun => "{first} {noun}"))
+  Titles { songs, albums: Deck(albums, edit rng) }
+}
+
+pub fn Titles.song(edit self, subject: Subject) -> Text { @songs[Int(subject)].deal() }
+
+pub fn Titles.album(edit self) -> Text { @albums.deal() }
+
+// An artist has one compilation at most, so these need no deck.
+pub fn compilation_title(artist_name: Str, edit rng: Rng) -> Text {
+  pick(edit rng, compilation_patterns).replace("*", artist_name.trim_prefix("The "))
+}
