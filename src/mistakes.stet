@@ -1,0 +1,139 @@
+// The believable mistakes: each takes one detail from something that the recording is linked to.
+import ./details { Detail, Topic, fact, fits }
+import ./library { AlbumId, ArtistId, Library, PersonId, Recording, RecordingId }
+
+pub type Mixup = other_version | former_band | other_singer | next_track | reissue
+
+// Where a wrong detail came from.
+pub type Source =
+  | other_version(RecordingId)  // a cover of the song, or its original
+  | former_band(ArtistId)       // a band that the singer had left
+  | other_singer(PersonId)      // who fronted the same band in other years
+  | next_track(RecordingId)     // the track before or after it on the album
+  | reissue(AlbumId)            // a compilation that has it
+
+pub data Mistake { detail: Detail, source: Source }
+
+// Says that the library links this recording to the source, and that the source has the detail.
+pub spec fn comes_from_link(library: Library, id: RecordingId, mistake: Mistake) -> Bool {
+  recording = library.recordings.get(Int(id)) else return false
+  match mistake.source {
+    :other_version(version) => {
+      other = library.recordings.get(Int(version)) else return false
+      other.original == recording.original and fits(other, mistake.detail)
+    }
+    :former_band(band) => {
+      artist = library.artists.get(Int(band)) else return false
+      mistake.detail == :artist(band)
+        and artist.lineup.any(
+          stint => stint.person == recording.singer and stint.last_year < recording.year
+        )
+    }
+    :other_singer(singer) => {
+      artist = library.artists.get(Int(recording.artist)) else return false
+      person = library.people.get(Int(singer)) else return false
+      artist.lineup.any(stint => stint.person == singer and stint.role == :vocals)
+        and (mistake.detail == :singer(singer) or mistake.detail == :voice(person.voice))
+    }
+    :next_track(track) => {
+      other = library.recordings.get(Int(track)) else return false
+      other.album == recording.album and fits(other, mistake.detail)
+    }
+    :reissue(compilation) => {
+      album = library.albums.get(Int(compilation)) else return false
+      album.tracks.has(id)
+        and (mistake.detail == :year(album.year) or mistake.detail == :sleeve(album.sleeve))
+    }
+  }
+}
+
+// Every mistake of this kind that a caller could make about the recording. There may be none.
+pub fn possible_mistakes(library: Library, id: RecordingId, mixup: Mixup) -> List<Mistake> {
+  claim every mistake in result { comes_from_link(library, id, mistake) }
+
+  recording = library.recordings[id]
+  borrowed = match mixup {
+    :other_version => from_other_versions(library, id)
+    :former_band => from_former_bands(library, id)
+    :other_singer => from_other_singers(library, id)
+    :next_track => from_next_tracks(library, id)
+    :reissue => from_reissues(library, id)
+  }
+
+  // A borrowed detail that happens to be true isn't a mistake.
+  borrowed.filter(mistake => not fits(recording, mistake.detail))
+}
+
+fn from_other_versions(library: Library, id: RecordingId) -> List<Mistake> {
+  claim every mistake in result { comes_from_link(library, id, mistake) }
+
+  var found = List<Mistake>()
+  for version: RecordingId, other in library.recordings {
+    if other.original != id.original { continue }
+    for topic in [Topic.year, Topic.artist, Topic.singer, Topic.voice, Topic.genre, Topic.sound] {
+      found.push(Mistake { detail: fact(other, topic), source: :other_version(version) })
+    }
+  }
+
+  found
+}
+
+fn from_former_bands(library: Library, id: RecordingId) -> List<Mistake> {
+  claim every mistake in result { comes_from_link(library, id, mistake) }
+
+  recording = library.recordings[id]
+  var found = List<Mistake>()
+  for band: ArtistId, artist in library.artists {
+    if artist.lineup.any(
+      stint => stint.person == recording.singer and stint.last_year < recording.year
+    ) {
+      found.push(Mistake { detail: :artist(band), source: :former_band(band) })
+    }
+  }
+
+  found
+}
+
+fn from_other_singers(library: Library, id: RecordingId) -> List<Mistake> {
+  claim every mistake in result { comes_from_link(library, id, mistake) }
+
+  var found = List<Mistake>()
+  for stint in id.artist.lineup {
+    if stint.role != :vocals { continue }
+    source = Source.other_singer(stint.person)
+    found.push(Mistake { detail: :singer(stint.person), source })
+    found.push(Mistake { detail: :voice(stint.person.voice), source })
+  }
+
+  found
+}
+
+fn from_next_tracks(library: Library, id: RecordingId) -> List<Mistake> {
+  claim every mistake in result { comes_from_link(library, id, mistake) }
+
+  var found = List<Mistake>()
+  for track: RecordingId, other in library.recordings {
+    // An album's tracks are filed in order, one after another.
+    if other.album != id.album or (Int(track) - Int(id)).abs() != 1 { continue }
+    for topic in [Topic.subject, Topic.sound] {
+      found.push(Mistake { detail: fact(other, topic), source: :next_track(track) })
+    }
+  }
+
+  found
+}
+
+fn from_reissues(library: Library, id: RecordingId) -> List<Mistake> {
+  claim if Int(id) < library.recordings.size {
+    every mistake in result { comes_from_link(library, id, mistake) }
+  }
+
+  var found = List<Mistake>()
+  for compilation: AlbumId, album in library.albums {
+    if not album.is_compilation or not album.tracks.has(id) { continue }
+    found.push(Mistake { detail: :year(album.year), source: :reissue(compilation) })
+    found.push(Mistake { detail: :sleeve(album.sleeve), source: :reissue(compilation) })
+  }
+
+  found
+}
