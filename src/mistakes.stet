@@ -50,6 +50,7 @@ pub spec fn comes_from_link(library: Library, id: RecordingId, mistake: Mistake)
 // Every mistake of this kind that a caller could make about the recording. There may be none.
 pub fn possible_mistakes(library: Library, id: RecordingId, mixup: Mixup) -> List<Mistake> {
   claim every mistake in result { comes_from_link(library, id, mistake) }
+  claim every mistake in result { not fits(library.recordings[id], mistake.detail) }
 
   recording = library.recordings[id]
   borrowed = match mixup {

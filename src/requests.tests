@@ -1,0 +1,46 @@
+import ./discography { invent_library }
+import ./fixtures { beacon, beacon_cover, small_library }
+
+fn cover_request(details: [Detail]) -> Request {
+  mistake = Mistake { detail: :year(1965), source: :other_version(beacon) }
+  Request { answer: beacon_cover, details: [mistake.detail] + details, mistake }
+}
+
+test "a request is solvable only if no other recording comes as close" {
+  library = small_library()
+  shared: List<Detail> = [:subject(:lighthouse), :voice(:woman), :sound(:flute)]
+  expect is_solvable(library, cover_request(shared + [:genre(:soul), :pace(:steady)]))
+
+  // The original misses only the genre, so it ties.
+  expect not is_solvable(library, cover_request(shared + [:genre(:soul), :singer(fixtures.ada)]))
+
+  // The answer misses two.
+  expect not is_solvable(library, cover_request(shared + [:genre(:soul), :pace(:fast)]))
+}
+
+test "a library with no such link gives no request" {
+  var library = small_library(), rng = random.new(1)
+  library.albums.truncate(3)
+  expect compose(library, :reissue, true, [], edit rng) is none
+}
+
+test "every kind of mistake can be composed, early or late" (seed: u64) {
+  var rng = random.new(seed)
+  library = invent_library(edit rng)
+  for mixup in Mixup.all {
+    for slips_early in [true, false] {
+      request = compose(library, mixup, slips_early, [], edit rng) else panic("none was found")
+      topics = request.details.map(detail => detail.topic())
+      expect topics[0] == :subject and Set.of(topics).size == 6
+      expect not (topics.has(:singer) and topics.has(:voice))
+
+      is_early = request.details[..3].has(request.mistake.detail)
+      expect is_early == (slips_early or request.mistake.detail is :subject(_))
+
+      close = library.recordings_where(
+        recording => request.details.count(detail => fits(recording, detail)) >= 5
+      )
+      expect close == [request.answer]
+    }
+  }
+}
