@@ -3,6 +3,9 @@ import ./library {
   Album, AlbumId, Artist, ArtistId, Library, Person, PersonId, Recording, RecordingId, Stint,
 }
 
+import ./mistakes { Mistake }
+import ./requests { Request }
+
 pub const ada = PersonId(0)
 pub const ned = PersonId(1)
 pub const herons = ArtistId(0)
@@ -116,5 +119,21 @@ pub fn small_library() -> Library {
         pace: :steady,
       },
     ],
+  }
+}
+
+// Asks for the cover of Beacon Blues, but gives the original's year.
+pub fn cover_request() -> Request {
+  Request {
+    answer: beacon_cover,
+    details: [
+      :subject(:lighthouse),
+      :voice(:woman),
+      :year(1965),
+      :genre(:soul),
+      :pace(:steady),
+      :sound(:flute),
+    ],
+    mistake: Mistake { detail: :year(1965), source: :other_version(beacon) },
   }
 }

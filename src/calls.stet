@@ -1,0 +1,110 @@
+// One caller's time on the air: what they've said, what's been played, and their goodwill.
+import ./details { Detail }
+import ./library { RecordingId }
+import ./requests { Request, detail_count, opening_count }
+
+pub const full_goodwill = 5
+pub const question_cost = 1
+pub const wrong_record_cost = 2
+pub const listeners_per_goodwill = 200
+pub const listeners_lost = 100
+
+pub type Status = waiting | delighted | hung_up | let_go
+
+// The position of a detail in a request.
+pub type Slot = Int where 0 <= it < detail_count
+
+pub type Call {
+  pub readonly request: Request,
+  // The details that have been asked for, and the wrong records played, each in order.
+  pub readonly asked: List<Slot> = [],
+  pub readonly wrong_records: List<RecordingId> = [],
+  pub readonly goodwill: Int = full_goodwill,
+  pub readonly status: Status = :waiting,
+}
+  // Goodwill goes only on questions and wrong records, and a caller hangs up just when it's gone.
+  claim @goodwill
+    == max(full_goodwill - question_cost * @asked.size - wrong_record_cost * @wrong_records.size, 0)
+  claim (@status == :hung_up) == (@goodwill == 0)
+
+  // Nothing is paid for twice, and the right record is never charged as a wrong one.
+  claim every slot in @asked { slot >= opening_count }
+  claim every slot: Slot { @asked.count(other => other == slot) <= 1 }
+  claim every id in @wrong_records { @wrong_records.count(other => other == id) == 1 }
+  claim not @wrong_records.has(@request.answer)
+
+pub fn Call.new(take request: Request) -> Call {
+  claim result.request == request and result.status == :waiting and result.goodwill == full_goodwill
+
+  Call { request }
+}
+
+pub fn Call.has_heard(self, slot: Slot) -> Bool { slot < opening_count or @asked.has(slot) }
+
+pub fn Call.can_ask(self, slot: Slot) -> Bool { @status == :waiting and not @has_heard(slot) }
+
+pub fn Call.can_play(self, id: RecordingId) -> Bool {
+  @status == :waiting and not @wrong_records.has(id)
+}
+
+// The details in order, with none for each that's yet to be asked for. Once the call is over,
+// there's nothing left to hide.
+pub fn Call.notes(self) -> List<Detail?> {
+  List.filled_by(detail_count, slot => {
+    if @has_heard(slot) or @status != :waiting { some(@request.details[slot]) } else { none }
+  })
+}
+
+pub fn Call.ask(edit self, slot: Slot) {
+  claim @request == old @request and @listeners() <= (old self).listeners()
+  claim if (old self).can_ask(slot) {
+    @asked == old @asked + [slot] and @goodwill == old @goodwill - question_cost
+  } else {
+    identical(self, old self)
+  }
+
+  // Questions alone never drive a caller away.
+  claim if @wrong_records.is_empty() { @status == old @status }
+
+  if not @can_ask(slot) { return }
+  @asked.push(slot)
+  @goodwill -= question_cost
+  if @goodwill == 0 { @status = :hung_up }
+}
+
+pub fn Call.play(edit self, id: RecordingId) {
+  claim @request == old @request
+  claim if id != @request.answer { @listeners() <= (old self).listeners() }
+  claim if old @status == :waiting and id == @request.answer {
+    @status == :delighted and @goodwill == old @goodwill and @listeners() > 0
+  } else if (old self).can_play(id) {
+    @status != :delighted and @goodwill == max(old @goodwill - wrong_record_cost, 0)
+  } else {
+    identical(self, old self)
+  }
+
+  if not @can_play(id) { return }
+  if id == @request.answer {
+    @status = :delighted
+    return
+  }
+
+  @wrong_records.push(id)
+  @goodwill = max(@goodwill - wrong_record_cost, 0)
+  if @goodwill == 0 { @status = :hung_up }
+}
+
+pub fn Call.let_go(edit self) {
+  claim @request == old @request and @listeners() <= (old self).listeners()
+
+  if @status == :waiting { @status = :let_go }
+}
+
+// How many listeners this call has won or lost.
+pub fn Call.listeners(self) -> Int {
+  match @status {
+    :waiting => 0
+    :delighted => @goodwill * listeners_per_goodwill
+    :hung_up | :let_go => -listeners_lost
+  }
+}
