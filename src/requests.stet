@@ -41,13 +41,13 @@ pub spec fn is_fair(library: Library, request: Request) -> Bool {
     and has_linked_mistake(library, request)
 }
 
-// Searches for a request with this kind of mistake, about none of the subjects in `taken`. With
+// Searches for a request with this kind of mistake, on a subject that no `earlier` one has. With
 // `slips_early`, the mistake is among the opening details.
 pub fn compose(
   library: Library,
   mixup: Mixup,
   slips_early: Bool,
-  taken: [Detail],
+  earlier: [Request],
   edit rng: Rng,
 ) -> Request? {
   claim if result is some(request) { is_fair(library, request) }
@@ -60,7 +60,13 @@ pub fn compose(
 
     mistake = possible[rng.below(possible.size)]
     details = recall(recording, mistake.detail, slips_early, edit rng)
-    if taken.has(details[0]) or not is_intriguing(library, details[..opening_count]) { continue }
+    if earlier.any(
+      other => other.details[0] == details[0] or other.answer.subject == recording.subject
+    ) {
+      continue
+    }
+
+    if not is_intriguing(library, details[..opening_count]) { continue }
 
     request = Request { answer, details, mistake }
     if is_solvable(library, request) { return request }

@@ -1,0 +1,51 @@
+import ./details { fits }
+
+fn requests_of(show: Show) -> List<Request> { show.calls.map(call => call.request) }
+
+test "the same seed gives the same show, and the next seed gives another" (seed: u64) {
+  expect Show(seed) == Show(seed)
+  expect requests_of(Show(seed)) != requests_of(Show(seed +% 1))
+}
+
+test "each caller wants a different song, which alone fits all but one detail" (seed: u64) {
+  show = Show(seed)
+  requests = requests_of(show)
+  expect Set.of(requests.map(request => show.library.recordings[request.answer].title)).size == 8
+  for request in requests {
+    fitted =
+      show.library.recordings.map(card => request.details.count(detail => fits(card, detail)))
+    expect fitted[Int(request.answer)] == 5 and fitted.count(count => count >= 5) == 1
+  }
+}
+
+test "a seed's first library is enough for a whole show" (seed: u64) {
+  var rng = random.new(seed)
+  library = invent_library(edit rng)
+  expect line_up_callers(library, edit rng) is not none
+}
+
+test "a caller can't be skipped, and the last has nobody after them" {
+  var show = Show(1)
+  show.take_next_call()
+  expect show.current == 0
+  for _ in 0..20 {
+    show.make(:let_go)
+    show.take_next_call()
+  }
+
+  expect show.current == 7 and show.listeners() == 200
+}
+
+test "the tally adds up every call" {
+  var show = Show(1)
+  expect show.listeners() == 1000
+  for turn in 0..caller_count {
+    if turn == 1 { show.make(:ask(3)) }
+    if turn == 2 { show.make(:play(show.calls[0].request.answer)) }
+    if turn == 3 { show.make(:let_go) }
+    show.make(:play(show.call().request.answer))
+    show.take_next_call()
+  }
+
+  expect show.listeners() == 1000 + 5 * 1000 + 800 + 600 - 100
+}
