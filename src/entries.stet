@@ -1,0 +1,147 @@
+// The library as the player reads it: an entry for each recording, artist, album and person, with
+// links to other entries.
+import ./details { Detail, Topic, fact }
+import ./library { AlbumId, ArtistId, Library, PersonId, RecordingId, Role, Stint }
+
+pub type Entry = recording(RecordingId) | artist(ArtistId) | album(AlbumId) | person(PersonId)
+
+// `relation` says what the linked entry is to the one being read, and `years` says when.
+pub data Link { relation: Text, years: Text, entry: Entry }
+
+pub fn Entry.title(self, library: Library) -> Str {
+  match self {
+    :recording(id) => id.title
+    :artist(id) => id.name
+    :album(id) => id.title
+    :person(id) => id.name
+  }
+}
+
+// What the entry says, in the form that a caller's details take.
+pub fn Entry.facts(self, library: Library) -> List<Detail> {
+  match self {
+    :recording(id) => Topic.all.map(topic => fact(library.recordings[id], topic))
+    :artist(id) => [:artist(id), :genre(id.genre), :town(id.town)]
+    :album(id) => [:artist(id.artist), :year(id.year), :sleeve(id.sleeve)]
+    :person(id) => [:singer(id), :voice(id.voice)]
+  }
+}
+
+// Whether the entry agrees with a detail, or none if it says nothing on that topic.
+pub fn Entry.agrees_with(self, library: Library, detail: Detail) -> Bool? {
+  facts = @facts(library)
+  stated = try facts.first_where(stated => stated.topic() == detail.topic())
+  stated == detail
+}
+
+// A few words for a row of a list, with those that identify the entry first.
+pub fn Entry.summary(self, library: Library) -> Text {
+  match self {
+    :recording(id) => {
+      sound = "{id.genre.name}, {id.pace.name}, {id.sound.name}"
+      "{id.artist.name} · {id.subject.phrase} · {id.voice.name} · {sound}"
+    }
+    :artist(id) => {
+      kind = if library.artists[id].is_solo() { "solo act" } else { "band" }
+      "{id.genre.name} {kind} from {id.town.title}"
+    }
+    :album(id) => "{id.artist.name} · {id.sleeve.name} sleeve"
+    :person(id) => {
+      acts = library.career(id).map(((artist, _)) => act_name(library, artist))
+      "{id.voice.name} · {acts.join(", then ")}"
+    }
+  }
+}
+
+fn act_name(library: Library, id: ArtistId) -> Text {
+  if library.artists[id].is_solo() { "solo" } else { id.name }
+}
+
+// A link that's dated by the entry itself.
+pub fn link_to(library: Library, relation: Str, entry: Entry) -> Link {
+  years = match entry {
+    :recording(id) => "{id.year}"
+    :album(id) => "{id.year}"
+    :artist(id) => span(id.lineup)
+    :person(id) => span(library.career(id).map(((_, stint)) => stint))
+  }
+
+  Link { relation, years, entry }
+}
+
+fn span(stints: [Stint]) -> Text {
+  first = stints.map(stint => stint.first_year).min() else panic("everyone has had a stint")
+  last = stints.map(stint => stint.last_year).max() else panic("everyone has had a stint")
+  "{first}-{(last % 100).zero_pad(2)}"
+}
+
+table role_title(role: Role) -> Str {
+  :vocals    => "Vocals"
+  :guitar    => "Guitar"
+  :keyboards => "Keyboards"
+  :bass      => "Bass"
+  :drums     => "Drums"
+}
+
+pub fn Entry.links(self, library: Library) -> List<Link> {
+  match self {
+    :recording(id) => recording_links(library, id)
+    :artist(id) => artist_links(library, id)
+    :album(id) => album_links(library, id)
+    :person(id) => person_links(library, id)
+  }
+}
+
+fn recording_links(library: Library, id: RecordingId) -> List<Link> {
+  var links: List<Link> = [
+    link_to(library, "Artist", :artist(id.artist)),
+    link_to(library, "Singer", :person(id.singer)),
+    link_to(library, "Album", :album(id.album)),
+  ]
+  for album in library.reissues(id) { links.push(link_to(library, "Reissue", :album(album))) }
+
+  for version in library.other_versions(id) {
+    relation = if version == id.original { "Original" } else { "Cover" }
+    links.push(link_to(library, relation, :recording(version)))
+  }
+
+  links
+}
+
+fn artist_links(library: Library, id: ArtistId) -> List<Link> {
+  var links = id.lineup.map(stint => Link {
+    relation: role_title(stint.role),
+    years: span([stint]),
+    entry: :person(stint.person),
+  })
+
+  for album in library.albums_where(album => album.artist == id) {
+    relation = if album.is_compilation { "Reissue" } else { "Album" }
+    links.push(link_to(library, relation, :album(album)))
+  }
+
+  links
+}
+
+fn album_links(library: Library, id: AlbumId) -> List<Link> {
+  var links: List<Link> = [link_to(library, "Artist", :artist(id.artist))]
+  for at, track in id.tracks {
+    links.push(link_to(library, "Track {at + 1}", :recording(track)))
+  }
+
+  links
+}
+
+fn person_links(library: Library, id: PersonId) -> List<Link> {
+  var links = library.career(id).map(((artist, stint)) => Link {
+    relation: role_title(stint.role),
+    years: span([stint]),
+    entry: :artist(artist),
+  })
+
+  for recording in library.recordings_where(recording => recording.singer == id) {
+    links.push(link_to(library, "Sang", :recording(recording)))
+  }
+
+  links
+}
