@@ -1,0 +1,127 @@
+// Where the player is in the library, how they got there, and which filters are on. It's given the
+// library alone, so nothing here can cost goodwill or give an answer away.
+import ./details { Detail, Topic, fact, misses }
+import ./entries { Entry, Link, link_to }
+import ./library { Library, Recording, RecordingId }
+
+pub table Shelf | title: Str {
+  recordings    | "Recordings"
+  artists       | "Artists"
+  albums        | "Albums"
+  singers       | "Singers"
+}
+
+// `topics` and `values` are the two steps of choosing a filter.
+pub type Page = shelf(Shelf) | entry(Entry) | topics | values(Topic)
+
+// A `value` has the number of recordings that choosing it would leave.
+pub type Row = link(Link) | topic(Topic) | value(Detail, Int)
+
+pub data Visit { page: Page, selected: Size = 0, search: Text = "" }
+
+pub type Browser {
+  pub readonly here: Visit = Visit { page: :shelf(:recordings) },
+  pub readonly history: List<Visit> = [],
+  pub readonly shelf: Shelf = :recordings,
+  // There's one on each topic at most, since no recording fits two.
+  pub readonly filters: List<Detail> = [],
+}
+
+pub fn Browser.new() -> Browser { Browser {} }
+
+pub fn Row.name(self, library: Library) -> Text {
+  match self {
+    :link(link) => link.entry.title(library)
+    :topic(topic) => topic.name
+    :value(detail, _) => detail.note(library)
+  }
+}
+
+pub fn Browser.rows(self, library: Library) -> List<Row> {
+  rows: List<Row> = match @here.page {
+    :shelf(shelf) =>
+      shelved(library, shelf, @filters).map(entry => Row.link(link_to(library, "", entry)))
+    :entry(entry) => entry.links(library).map(link => Row.link(link))
+    :topics => Topic.all.map(topic => Row.topic(topic))
+    :values(topic) => values(library, topic, @filters)
+  }
+
+  search = @here.search.lower_ascii()
+  rows.filter(row => row.name(library).lower_ascii().contains(search))
+}
+
+// The recordings that pass the filters, or else their artists, albums or singers, by name.
+fn shelved(library: Library, shelf: Shelf, filters: [Detail]) -> List<Entry> {
+  passing = library.recordings_where(recording => misses(recording, filters) == 0)
+  found: List<Entry> = match shelf {
+    :recordings => passing.map(id => Entry.recording(id))
+    :artists => passing.map(id => Entry.artist(id.artist))
+    :singers => passing.map(id => Entry.person(id.singer))
+    :albums => library
+      .albums_where(album => album.tracks.any(id => passing.has(id)))
+      .map(id => Entry.album(id))
+  }
+
+  Set.of(found).keys().sorted_by(entry => entry.title(library))
+}
+
+// The values on a topic that some recording has, among those that pass the other filters.
+fn values(library: Library, topic: Topic, filters: [Detail]) -> List<Row> {
+  others = filters.filter(filter => filter.topic() != topic)
+  var counts = Map<Detail, Int>()
+  for recording in library.recordings {
+    if misses(recording, others) == 0 { counts.increment(fact(recording, topic)) }
+  }
+
+  counts.map((detail, count) => Row.value(detail, count)).sorted_by(row => row.name(library))
+}
+
+pub fn Browser.selected_row(self, library: Library) -> Row? { @rows(library).get(@here.selected) }
+
+// The recording whose entry is open, or else the one that's selected.
+pub fn Browser.recording_in_hand(self, library: Library) -> RecordingId? {
+  if @here.page is :entry(:recording(id)) { return id }
+  if @selected_row(library) is some(:link(Link { entry: :recording(id), .. })) { id } else { none }
+}
+
+pub fn Browser.select(edit self, row: Size) { @here.selected = row }
+
+pub fn Browser.search_for(edit self, take search: Text) {
+  @here = Visit { page: @here.page, search }
+}
+
+pub fn Browser.open(edit self, page: Page) { @history.push(replace(edit @here, Visit { page })) }
+
+pub fn Browser.follow(edit self, library: Library) {
+  row = @selected_row(library) else return
+  match row {
+    :link(link) => @open(:entry(link.entry))
+    :topic(topic) => @open(:values(topic))
+    :value(detail, _) => @toggle_filter(detail)
+  }
+}
+
+// Drops the search if there is one, or else returns to the page before.
+pub fn Browser.go_back(edit self) {
+  if not @here.search.is_empty() { return @search_for("") }
+  if @history.pop() is some(visit) { @here = visit }
+}
+
+pub fn Browser.open_shelf(edit self, shelf: Shelf) {
+  @shelf = shelf
+  @here = Visit { page: :shelf(shelf) }
+  @history.clear()
+}
+
+// Turns a filter on or off, and shows the result.
+pub fn Browser.toggle_filter(edit self, detail: Detail) {
+  was_on = @filters.has(detail)
+  @filters.retain(filter => filter.topic() != detail.topic())
+  if not was_on { @filters.push(detail) }
+  @open_shelf(@shelf)
+}
+
+pub fn Browser.clear_filters(edit self) {
+  @filters.clear()
+  @open_shelf(@shelf)
+}

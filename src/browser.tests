@@ -1,0 +1,67 @@
+import ./fixtures { beacon, beacon_cover, small_library }
+
+fn names(browser: Browser) -> List<Text> {
+  library = small_library()
+  browser.rows(library).map(row => row.name(library))
+}
+
+test "recordings are listed by title, with each cover after its original" {
+  var browser = Browser()
+  expect names(browser) == ["Beacon Blues", "Beacon Blues", "Blue Boxcar", "Oh, Jalopy"]
+  expect browser.recording_in_hand(small_library()) == beacon
+  browser.select(1)
+  expect browser.recording_in_hand(small_library()) == beacon_cover
+}
+
+test "filters combine, replace one on the same topic, and come off again" {
+  var browser = Browser()
+  browser.toggle_filter(:voice(:woman))
+  browser.toggle_filter(:year(1970))
+  expect names(browser).is_empty() and browser.recording_in_hand(small_library()) is none
+  browser.follow(small_library())
+  browser.toggle_filter(:year(1965))
+  expect names(browser) == ["Beacon Blues", "Blue Boxcar"]
+  browser.toggle_filter(:year(1965))
+  expect names(browser).size == 3
+  browser.clear_filters()
+  expect names(browser).size == 4
+}
+
+test "the other shelves have what's behind the recordings that pass" {
+  var browser = Browser()
+  browser.toggle_filter(:voice(:man))
+  browser.open_shelf(:artists)
+  expect names(browser) == ["The Tin Herons"]
+  browser.open_shelf(:albums)
+  expect names(browser) == ["Best of Tin Herons", "Open Water"]
+  browser.open_shelf(:singers)
+  expect names(browser) == ["Ned Pike"]
+}
+
+test "any value can be chosen as a filter, and each says how many it would leave" {
+  library = small_library()
+  var browser = Browser()
+  browser.toggle_filter(:voice(:woman))
+  browser.open(:values(:year))
+  expect browser.rows(library) == [:value(:year(1965), 2), :value(:year(1974), 1)]
+  browser.select(1)
+  browser.follow(library)
+  expect browser.here.page == :shelf(:recordings) and names(browser) == ["Beacon Blues"]
+}
+
+test "going back retraces links, and restores the selection and the search" {
+  library = small_library()
+  var browser = Browser()
+  browser.search_for("BEACON")
+  browser.select(1)
+  start = browser.here
+  browser.follow(library)
+  expect browser.here.page == :entry(:recording(beacon_cover))
+  browser.follow(library)
+  browser.go_back()
+  browser.go_back()
+  expect browser.here == start and names(browser).size == 2
+  for _ in 0..2 { browser.go_back() }
+
+  expect names(browser).size == 4
+}
