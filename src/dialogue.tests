@@ -1,0 +1,39 @@
+import ./fixtures { beacon, beacon_cover, boxcar, cover_request, jalopy, small_library }
+import ./mistakes { Mistake }
+
+test "a caller opens with three details" {
+  expect speech(small_library(), :dennis, Call(cover_request()), none) == """
+    “Quiet night in the lobby. I'm after that song about a lighthouse. A woman sings it. It came out the summer I got married, so 1965.”
+    """
+}
+
+test "a caller answers a question, turns down a wrong record and thanks you for the right one" {
+  library = small_library()
+  var call = Call(cover_request())
+  call.ask(3)
+  expect speech(library, :joyce, call, :ask(3)) == "“What sort of music? It's a soul number.”"
+  call.play(beacon)
+  expect speech(library, :joyce, call, :play(beacon)).contains("not Beacon Blues by The Tin Herons")
+  call.play(beacon_cover)
+  expect speech(library, :joyce, call, :play(beacon_cover)) == "“I find in your favor.”"
+}
+
+test "a caller who runs out of goodwill is heard to hang up" {
+  var call = Call(cover_request())
+  for id in [beacon, boxcar, jalopy] { call.play(id) }
+
+  expect speech(small_library(), :sid, call, :play(jalopy)).ends_with("Click.")
+}
+
+test "the explanation names the record, the wrong detail and its link" {
+  library = small_library()
+  expect explanation(library, :dennis, cover_request()) == """
+    It was Beacon Blues by Ada Finch, 1974. Not “from 1965”: Dennis was thinking of the 1965 original by The Tin Herons.
+    """
+
+  mistake = Mistake { detail: :artist(fixtures.herons), source: :former_band(fixtures.herons) }
+  expect explanation(library, :bev, Request { ..cover_request(), mistake })
+    .ends_with("Bev was thinking of Ada Finch's old band, The Tin Herons.")
+}
+
+test "nobody rings twice in one show" (seed: u64) { expect Set.of(cast(seed)).size == caller_count }
