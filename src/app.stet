@@ -2,27 +2,107 @@
 // list that's on the screen.
 import extra/tui { Key }
 import ./browser { Browser, Shelf }
-import ./shows { Show }
+import ./calls { Slot }
+import ./dialogue { Caller, cast }
+import ./shows { Move, Show }
 
-pub type Mode = browsing | searching | quitting
+// Whatever costs goodwill or ends the show is offered first, and done only if y is pressed.
+pub type Offer = move(Move) | quit
+
+pub type Mode = browsing | searching | offering(Offer) | quitting
 
 pub type App {
   pub readonly show: Show,
+  pub readonly callers: List<Caller>,
   pub readonly browser: Browser,
   pub readonly mode: Mode = :browsing,
+  // The player's latest move in this call, which is what the caller is responding to.
+  pub readonly latest: Move? = none,
+  // Why the last key did nothing, if that isn't obvious.
+  pub readonly notice: Text = "",
 }
 
-pub fn App.new(seed: u64) -> App { App { show: Show(seed), browser: Browser() } }
+pub fn App.new(seed: u64) -> App uses nothing {
+  App { show: Show(seed), callers: cast(seed), browser: Browser() }
+}
 
-pub fn App.select(edit self, row: Size) { @browser.select(row) }
+pub fn App.caller(self) -> Caller { @callers[@show.current] }
+
+pub fn App.select(edit self, row: Size) {
+  claim identical(@show, old @show)
+
+  @browser.select(row)
+}
 
 // Returns false for a key that means nothing here.
-pub fn App.press(edit self, key: Key) -> Bool {
-  match @mode {
-    :browsing => @press_browsing(key)
-    :searching => @press_searching(key)
-    :quitting => true
+pub fn App.press(edit self, key: Key) -> Bool uses nothing {
+  // Browsing is free: no call changes unless the player says yes to an offer.
+  claim if not (old @mode is :offering(:move(_)) and key == :char('y')) {
+    identical(@show.calls, old @show.calls)
   }
+
+  @notice.clear()
+  match @mode {
+    :browsing => return @press_on_air(key) or @press_browsing(key)
+    :searching => return @press_searching(key)
+    :offering(offer) => if key == :char('y') { @accept(offer) } else { @mode = :browsing }
+    :quitting => {}
+  }
+
+  true
+}
+
+fn App.press_on_air(edit self, key: Key) -> Bool {
+  is_waiting = @show.call().status == :waiting
+  match key {
+    :char(digit) if digit is '1'..='6' => @use_note(Int(digit) - Int('1'))
+    :char('p') if is_waiting => @offer_to_play()
+    :char('g') if is_waiting => @mode = :offering(:move(:let_go))
+    :char('n') if not is_waiting => @move_on()
+    :char('q') => @mode = :offering(:quit)
+    else => return false
+  }
+
+  true
+}
+
+// Filters by a detail that's been heard, or else offers to ask for it.
+fn App.use_note(edit self, slot: Slot) {
+  match @show.call().notes()[slot] {
+    some(detail) => @browser.toggle_filter(detail)
+    none => @mode = :offering(:move(:ask(slot)))
+  }
+}
+
+fn App.offer_to_play(edit self) {
+  match @browser.recording_in_hand(@show.library.value) {
+    none => @notice = "Select a recording first."
+    some(id) if not @show.call().can_play(id) => @notice = "You've already played that one."
+    some(id) => @mode = :offering(:move(:play(id)))
+  }
+}
+
+fn App.accept(edit self, offer: Offer) {
+  :move(move) = offer else {
+    @mode = :quitting
+    return
+  }
+
+  @show.make(move)
+  @latest = move
+  @mode = :browsing
+
+  // Once a call is over, the record is laid open, so that its links can be followed.
+  if @show.call().status != :waiting {
+    @browser.open(:entry(:recording(@show.call().request.answer)))
+  }
+}
+
+fn App.move_on(edit self) {
+  if @show.is_last_call() { return }
+  @show.take_next_call()
+  @browser = Browser()
+  @latest = none
 }
 
 fn App.press_browsing(edit self, key: Key) -> Bool {
@@ -33,7 +113,6 @@ fn App.press_browsing(edit self, key: Key) -> Bool {
     :char('f') => if @browser.here.page != :topics { @browser.open(:topics) }
     :char('c') => @browser.clear_filters()
     :char('/') => @mode = :searching
-    :char('q') => @mode = :quitting
     else => return false
   }
 

@@ -121,7 +121,7 @@ pub fn speech(library: Library, caller: Caller, call: Call, latest: Move?) -> Te
       memories = details[..opening_count].map(detail => memory(library, caller, detail))
       "{greeting(caller)} {memories.join(" ")}"
     }
-    some(:ask(slot)) => "{question(details[slot].topic())} {memory(library, caller, details[slot])}"
+    some(:ask(slot)) => memory(library, caller, details[slot])
     some(:play(_)) if call.status == :delighted => thanks(caller)
     some(:play(id)) => "No, no. That's not the one, not {id.title} by {id.artist.name}."
     some(:let_go) => "Oh. Well, thanks for trying."

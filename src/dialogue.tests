@@ -11,7 +11,7 @@ test "a caller answers a question, turns down a wrong record and thanks you for 
   library = small_library()
   var call = Call(cover_request())
   call.ask(3)
-  expect speech(library, :joyce, call, :ask(3)) == "“What sort of music? It's a soul number.”"
+  expect speech(library, :joyce, call, :ask(3)) == "“It's a soul number.”"
   call.play(beacon)
   expect speech(library, :joyce, call, :play(beacon)).contains("not Beacon Blues by The Tin Herons")
   call.play(beacon_cover)

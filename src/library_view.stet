@@ -1,18 +1,20 @@
 // Draws the library: a shelf, an entry with its links, or the choice of a filter.
 import extra/term_ui as ui
-import extra/tui { Run }
+import extra/tui { Run, Style }
 import ./app { App }
 import ./browser { Browser, Page, Row, Shelf }
+import ./calls { Call }
 import ./entries { Entry }
 import ./library { Library }
-import ./palette { accent, key_cap, muted, run, strong }
+import ./palette { accent, bad, good, key_cap, muted, run }
 
 pub fn library_panel(edit app: App) {
   library = app.show.library
   browser = app.browser
+  call = copy app.show.call()
   rows = browser.rows(library.value)
   ui.panel(title(library.value, browser.here.page), height: :fill, padding: (1, 0), () => {
-    heading(library.value, browser, rows.size)
+    heading(library.value, call, browser, rows.size)
     if app.mode == :searching or not browser.here.search.is_empty() {
       cursor = if app.mode == :searching { "_" } else { "" }
       ui.styled_text(
@@ -21,7 +23,7 @@ pub fn library_panel(edit app: App) {
       )
     }
 
-    ui.separator()
+    column_titles(browser.here.page)
     if rows.is_empty() {
       ui.text("Nothing fits all of that. Try taking something away.", style: muted)
     }
@@ -29,7 +31,7 @@ pub fn library_panel(edit app: App) {
     // Each page has a list of its own, so that it doesn't inherit another's scroll position.
     name = "{browser.history.size} {browser.here.page}"
     selected = ui.list(name, rows.size, browser.here.selected, at => {
-      list_row(library.value, browser.here.page, rows[at])
+      list_row(library.value, call, browser.here.page, rows[at])
     })
 
     app.select(selected)
@@ -52,14 +54,16 @@ table kind(entry: Entry) -> Str {
   :person(_)    => "Musician"
 }
 
-fn heading(library: Library, browser: Browser, row_count: Size) {
+fn heading(library: Library, call: Call, browser: Browser, row_count: Size) {
   match browser.here.page {
     :shelf(current) => {
       ui.styled_text(shelf_tabs(current, row_count), wraps: false)
       filter_line(library, browser)
     }
-    :entry(entry) =>
-      ui.text(entry.facts(library).map(fact => fact.note(library)).join(" · "), style: strong)
+    :entry(entry) => ui.row(gap: 1, () => {
+      ui.styled_text(marks(library, call, entry), wraps: false, width: :fixed(6))
+      ui.text(entry.facts(library).map(fact => fact.note(library)).join(", "), width: :fill)
+    })
     :topics | :values(_) => filter_line(library, browser)
   }
 }
@@ -86,18 +90,66 @@ fn filter_line(library: Library, browser: Browser) {
   ui.styled_text([run("Filters: ", muted), chosen])
 }
 
-fn list_row(library: Library, page: Page, row: Row) {
+fn list_row(library: Library, call: Call, page: Page, row: Row) {
   ui.row(gap: 1, () => match row {
     :link(link) => {
-      if page is :entry(_) { ui.label(link.relation, style: muted, width: :fixed(9)) }
-      ui.label(link.entry.title(library), style: strong, width: :fixed(22))
-      ui.label(link.years, width: :fixed(if page == :shelf(:recordings) { 4 } else { 7 }))
-      ui.label(link.entry.summary(library), width: :fill)
+      is_spent = link.entry is :recording(id) and call.wrong_records.has(id)
+      name = run(link.entry.title(library), Style { bold: not is_spent, strike: is_spent })
+      columns(
+        page,
+        marks(library, call, link.entry),
+        link.relation,
+        name,
+        run(link.years),
+        run(link.entry.summary(library)),
+      )
     }
     :topic(topic) => ui.label("by {topic.name}", width: :fill)
     :value(detail, count) => {
       ui.label(detail.note(library), width: :fixed(32))
       ui.label(count.with_noun("recording", "recordings"), style: muted, width: :fill)
+    }
+  })
+}
+
+fn column_titles(page: Page) {
+  if page is :topics | :values(_) { return ui.separator() }
+  ui.row(gap: 1, () => {
+    columns(
+      page,
+      [run("123456", muted)],
+      "Link",
+      run("Name", muted),
+      run("Year", muted),
+      run("Notes", muted),
+    )
+  })
+}
+
+fn columns(page: Page, marks: [Run], relation: Str, name: Run, years: Run, summary: Run) {
+  ui.styled_text(marks, wraps: false, width: :fixed(6))
+  if page is :entry(_) { ui.label(relation, style: muted, width: :fixed(9)) }
+  ui.styled_text(
+    [name],
+    wraps: false,
+    width: :fixed(if page == :shelf(:recordings) { 21 } else { 25 }),
+  )
+  ui.styled_text(
+    [years],
+    wraps: false,
+    width: :fixed(if page == :shelf(:recordings) { 4 } else { 7 }),
+  )
+  ui.styled_text([summary], wraps: false, width: :fill)
+}
+
+// One mark for each of the caller's details. A detail that hasn't been heard gets no verdict.
+fn marks(library: Library, call: Call, entry: Entry) -> List<Run> {
+  call.notes().map(note => {
+    detail = note else return run(" ")
+    match entry.agrees_with(library, detail) {
+      some(true) => run("✓", good)
+      some(false) => run("✗", bad)
+      none => run("·", muted)
     }
   })
 }

@@ -1,42 +1,75 @@
 // The whole screen, from the station's name at the top to the keys at the bottom.
 import extra/term_ui as ui
 import extra/tui { Run }
-import ./app { App }
+import ./app { App, Offer }
+import ./call_view { call_panel }
+import ./calls { listeners_lost, question_cost, wrong_record_cost }
+import ./dialogue { question }
 import ./library_view { library_panel }
-import ./palette { accent, bad, key_cap, muted, run }
+import ./palette { accent, bad, key_cap, muted, run, strong }
+import ./shows { caller_count }
 
 pub fn draw(edit app: App) {
   ui.intercept_keys(event => event is :key(key, :plain) and app.press(key))
   if app.mode == :quitting { return ui.quit() }
 
   header(app)
+  call_panel(app)
   library_panel(edit app)
-  ui.styled_text(key_line(app), wraps: false)
+  ui.row(padding: (1, 0), () => ui.styled_text(key_line(app), width: :fill))
 }
 
 fn header(app: App) {
   ui.row(padding: (1, 0), () => {
     ui.styled_text([run("● ON AIR  ", bad), run("The Request Line", accent)], wraps: false)
     ui.spacer()
-    ui.label("seed {app.show.seed}", style: muted)
+    ui.label("Caller {app.show.current + 1} of {caller_count}   ")
+    ui.label("{app.show.listeners().with_commas()} listeners", style: strong)
   })
 }
 
 fn key_line(app: App) -> List<Run> {
-  if app.mode == :searching {
-    return keys([("Enter", "keep the search"), ("Esc", "drop it")])
+  if not app.notice.is_empty() { return [run(app.notice, accent)] }
+  match app.mode {
+    :searching => keys([("Enter", "keep the search"), ("Esc", "drop it")])
+    :offering(offer) => [run(offer_text(app, offer), accent), run(" y/n", key_cap)]
+    _ if app.show.call().status != :waiting =>
+      keys([("n", "next"), ("Enter", "open"), ("Esc", "back"), ("q", "quit")])
+    else => keys([
+      ("1-6", "detail"),
+      ("Enter", "open"),
+      ("Esc", "back"),
+      ("p", "play"),
+      ("f", "filter"),
+      ("/", "find"),
+      ("q", "quit"),
+    ])
   }
+}
 
-  keys([
-    ("Enter", "open"),
-    ("Esc", "back"),
-    ("Tab", "shelf"),
-    ("f", "filter"),
-    ("/", "find"),
-    ("q", "quit"),
-  ])
+fn offer_text(app: App, offer: Offer) -> Text {
+  library = app.show.library
+  call = app.show.call()
+  match offer {
+    :move(:ask(slot)) => {
+      warning = if call.goodwill <= question_cost {
+        " That's the last: they'll hang up."
+      } else {
+        ""
+      }
+
+      "Ask “{question(call.request.details[slot].topic())}” for {question_cost} ♥?{warning}"
+    }
+    :move(:play(id)) => {
+      recording = library.recordings[id]
+      artist = library.artists[recording.artist]
+      "Play {recording.title} by {artist.name}? If wrong, {wrong_record_cost} ♥."
+    }
+    :move(:let_go) => "Give up on {app.caller().title}, and lose {listeners_lost} listeners?"
+    :quit => "Leave the show?"
+  }
 }
 
 fn keys(pairs: [(Str, Str)]) -> List<Run> {
-  pairs.flat_map(((key, action)) => [run(" {key}", key_cap), run(" {action} ")])
+  pairs.flat_map(((key, action)) => [run(key, key_cap), run(" {action}  ")])
 }

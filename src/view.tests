@@ -1,4 +1,6 @@
 // A Session runs the view with no terminal.
+import ./details { fits }
+import ./library { RecordingId }
 
 const down = "\x1b[B"
 const left = "\x1b[D"
@@ -44,4 +46,80 @@ test "while a search is typed, letters aren't commands" {
   expect screen.contains("Name has: qfé_") and screen.contains("Nothing fits")
   expect player.types("\x7f\x7f\x7fblues\r").contains(" Blues ")
   expect not player.session.has_quit()
+}
+
+// Finds a recording on the shelf by its title, and offers to play it.
+fn Player.cues(edit self, id: RecordingId) -> Text {
+  library = @app.show.library
+  _ = @types("c/{library.recordings[id].title}\r")
+  rows = @app.browser.rows(library.value)
+  row = rows.find_where(row => row is :link(link) and link.entry == :recording(id))
+  @types(down.repeat(row else panic("it isn't on the shelf")) + "p")
+}
+
+fn Player.answer(self) -> RecordingId { @app.show.call().request.answer }
+
+test "a number filters by a detail that's been heard, and again takes it off" {
+  var player = Player(1)
+  screen = player.types("123")
+  expect screen.contains("Recordings (1)") and screen.contains("✓✓✓    Canary Blues")
+  expect player.types("3").contains("3 [ ] from 1970")
+}
+
+test "a question is asked only after y, and costs one heart" {
+  var player = Player(1)
+  expect player.types("6").contains("Ask “Who was it by?” for 1 ♥? y/n")
+  expect player.types("\r").contains("♥♥♥♥♥")
+  screen = player.types("6y")
+  expect screen.contains("♥♥♥♥♡") and screen.contains("6 [ ] by ")
+  expect player.types("6y").contains("♥♥♥♥♡")
+}
+
+test "the marks say nothing about details that haven't been heard" {
+  var player = Player(1)
+  for line in player.types("").lines() { expect line.count("✓") + line.count("✗") <= 3 }
+}
+
+test "a wrong record costs two hearts, once" {
+  var player = Player(1)
+  expect player.types("123p").contains("Play Canary Blues by The Paper Badgers?")
+  screen = player.types("y")
+  expect screen.contains("♥♥♥♡♡") and screen.contains("That's not the one")
+  expect player.types("p").contains("You've already played that one.")
+  expect player.types("y").contains("♥♥♥♡♡")
+  expect player.types("\tp").contains("Select a recording first.")
+}
+
+test "the right record wins listeners and explains the mistake, and n takes the next call" {
+  var player = Player(1)
+  expect player.types("n").contains("Caller 1 of 8")
+  _ = player.cues(player.answer())
+  screen = player.types("y")
+  expect screen.contains("2,000 listeners") and screen.contains("It was Canary Blues by ")
+  next = player.types("n")
+  expect next.contains("Caller 2 of 8")
+    and next.contains("Filters: none")
+    and next.contains("♥♥♥♥♥")
+}
+
+test "turning on every detail but the wrong one leaves the answer alone" (seed: u64) {
+  var player = Player(seed)
+  _ = player.types("4y5y6y")
+  request = copy player.app.show.call().request
+  answer = copy player.app.show.library.recordings[request.answer]
+  for slot, detail in request.details {
+    if fits(answer, detail) { _ = player.types("{slot + 1}") }
+  }
+
+  expect player.types("").contains("Recordings (1)")
+  expect player.types("py").contains("+400 listeners")
+}
+
+test "q asks before it quits" {
+  var player = Player(1)
+  expect player.types("q").contains("Leave the show?")
+  _ = player.types("n")
+  expect not player.session.has_quit()
+  _ = player.types("qy")
+  expect player.session.has_quit()
 }
