@@ -9,13 +9,13 @@ import ./shows { Move, Show }
 // Whatever costs goodwill or ends the show is offered first, and done only if y is pressed.
 pub type Offer = move(Move) | quit
 
-pub type Mode = browsing | searching | offering(Offer) | quitting
+pub type Mode = help | browsing | searching | offering(Offer) | tally | quitting
 
 pub type App {
   pub readonly show: Show,
   pub readonly callers: List<Caller>,
   pub readonly browser: Browser,
-  pub readonly mode: Mode = :browsing,
+  pub readonly mode: Mode = :help,
   // The player's latest move in this call, which is what the caller is responding to.
   pub readonly latest: Move? = none,
   // Why the last key did nothing, if that isn't obvious.
@@ -43,6 +43,8 @@ pub fn App.press(edit self, key: Key) -> Bool uses nothing {
 
   @notice.clear()
   match @mode {
+    :help => @mode = if key == :char('q') { :offering(:quit) } else { :browsing }
+    :tally => if key == :char('q') { @mode = :quitting }
     :browsing => return @press_on_air(key) or @press_browsing(key)
     :searching => return @press_searching(key)
     :offering(offer) => if key == :char('y') { @accept(offer) } else { @mode = :browsing }
@@ -59,6 +61,7 @@ fn App.press_on_air(edit self, key: Key) -> Bool {
     :char('p') if is_waiting => @offer_to_play()
     :char('g') if is_waiting => @mode = :offering(:move(:let_go))
     :char('n') if not is_waiting => @move_on()
+    :char('?') => @mode = :help
     :char('q') => @mode = :offering(:quit)
     else => return false
   }
@@ -99,7 +102,11 @@ fn App.accept(edit self, offer: Offer) {
 }
 
 fn App.move_on(edit self) {
-  if @show.is_last_call() { return }
+  if @show.is_last_call() {
+    @mode = :tally
+    return
+  }
+
   @show.take_next_call()
   @browser = Browser()
   @latest = none

@@ -31,7 +31,7 @@ pub fn call_panel(app: App) {
   })
 }
 
-fn hearts(goodwill: Int) -> Text { "♥".repeat(goodwill) + "♡".repeat(full_goodwill - goodwill) }
+pub fn hearts(goodwill: Int) -> Text { "♥".repeat(goodwill) + "♡".repeat(full_goodwill - goodwill) }
 
 fn outcome(call: Call) -> Run {
   listeners = call.listeners()

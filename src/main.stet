@@ -40,6 +40,9 @@ fn main() -> u8 {
     return io.report(1, "request-line: can't use the terminal: {e}")
   }
 
+  Console.print(
+    "Listener tally: {app.show.listeners().with_commas()}. For the same show, use --seed {app.show.seed}"
+  )
   match ending {
     :quit => 0
     :interrupted => 130  // as a shell reports Ctrl-C

@@ -1,6 +1,6 @@
 // One night's show: the library, the callers in turn, and the listener tally.
 import random { Rng }
-import ./calls { Call, Slot }
+import ./calls { Call, Slot, full_goodwill, listeners_per_goodwill }
 import ./discography { invent_library }
 import ./library { Library, RecordingId }
 import ./mistakes { Mixup }
@@ -8,6 +8,7 @@ import ./requests { Request, compose, is_fair }
 
 pub const caller_count = 8
 pub const opening_listeners = 1000
+pub const best_tally = opening_listeners + caller_count * full_goodwill * listeners_per_goodwill
 
 // What the player can do to the current call.
 pub type Move = ask(Slot) | play(RecordingId) | let_go

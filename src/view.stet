@@ -4,6 +4,7 @@ import extra/tui { Run }
 import ./app { App, Offer }
 import ./call_view { call_panel }
 import ./calls { listeners_lost, question_cost, wrong_record_cost }
+import ./cards_view { help_card, tally_card }
 import ./dialogue { question }
 import ./library_view { library_panel }
 import ./palette { accent, bad, key_cap, muted, run, strong }
@@ -14,8 +15,15 @@ pub fn draw(edit app: App) {
   if app.mode == :quitting { return ui.quit() }
 
   header(app)
-  call_panel(app)
-  library_panel(edit app)
+  match app.mode {
+    :help => help_card()
+    :tally => tally_card(app)
+    else => {
+      call_panel(app)
+      library_panel(edit app)
+    }
+  }
+
   ui.row(padding: (1, 0), () => ui.styled_text(key_line(app), width: :fill))
 }
 
@@ -31,6 +39,8 @@ fn header(app: App) {
 fn key_line(app: App) -> List<Run> {
   if not app.notice.is_empty() { return [run(app.notice, accent)] }
   match app.mode {
+    :help => keys([("Enter", "go to the phones"), ("q", "quit")])
+    :tally => keys([("q", "sign off")])
     :searching => keys([("Enter", "keep the search"), ("Esc", "drop it")])
     :offering(offer) => [run(offer_text(app, offer), accent), run(" y/n", key_cap)]
     _ if app.show.call().status != :waiting =>
@@ -41,7 +51,7 @@ fn key_line(app: App) -> List<Run> {
       ("Esc", "back"),
       ("p", "play"),
       ("f", "filter"),
-      ("/", "find"),
+      ("?", "all keys"),
       ("q", "quit"),
     ])
   }

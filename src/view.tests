@@ -8,7 +8,10 @@ const left = "\x1b[D"
 type Player { app: App, session: ui.Session }
 
 fn Player.new(seed: u64, size: (Int, Int) = (80, 24)) -> Player {
-  Player { app: App(seed), session: ui.Session.new(size) }
+  var player = Player { app: App(seed), session: ui.Session.new(size) }
+  expect player.types("").contains("How to play")
+  _ = player.types("\r")
+  player
 }
 
 // Returns the text on the screen after these keys are typed.
@@ -121,5 +124,29 @@ test "q asks before it quits" {
   _ = player.types("n")
   expect not player.session.has_quit()
   _ = player.types("qy")
+  expect player.session.has_quit()
+}
+
+test "the help fits the screen, and leaves the player where they were" {
+  var player = Player(1)
+  before = player.types("1\r")
+  help = player.types("?")
+  expect help.contains("give up on this caller") and not help.contains("…")
+  expect player.types("p") == before
+}
+
+test "a show ends with a tally of every caller" {
+  var player = Player(1)
+  _ = player.types("gyn4y")
+  for _ in 1..caller_count {
+    _ = player.cues(player.answer())
+    _ = player.types("yn")
+  }
+
+  screen = player.types("")
+  expect screen.contains("Listener tally: 7,700") and screen.contains("This was seed 1.")
+  expect screen.count("delighted") == 7 and screen.count("let go") == 1
+  expect player.types("ngy1") == screen
+  _ = player.types("q")
   expect player.session.has_quit()
 }

@@ -1,0 +1,113 @@
+// The screens that open and close the show: how to play, and the listener tally.
+import extra/term_ui as ui
+import ./app { App }
+import ./call_view { hearts }
+import ./calls {
+  Status, full_goodwill, listeners_lost, listeners_per_goodwill, question_cost, wrong_record_cost,
+}
+import ./palette { accent, bad, good, key_cap, muted, run, strong }
+import ./shows { best_tally, opening_listeners }
+
+const key_guide: List<(Str, Str)> = [
+  ("1-6", "filter by a detail, or ask it"),
+  ("↑ ↓", "select, also PgUp and PgDn"),
+  ("Enter", "follow a link, also →"),
+  ("Esc", "go back, also ←"),
+  ("Tab", "next shelf"),
+  ("f c", "choose a filter, clear them"),
+  ("/", "find by name"),
+  ("p", "play the recording"),
+  ("g", "give up on this caller"),
+  ("? q", "this page, quit"),
+]
+
+pub fn help_card() {
+  ui.panel("How to play", height: :fill, gap: 1, padding: (1, 0), () => {
+    ui.styled_text([
+      run("Each caller remembers six details of a record, and "),
+      run("exactly one is wrong. ", accent),
+      run("You hear three at first. Only the right recording fits five of the six."),
+    ])
+    ui.column(() => {
+      ui.text("The mistake always comes from a link. They may be thinking of:")
+      ui.text("""
+          • another version of the song      • the singer's former band
+          • the band's other singer          • the track beside it on the album
+          • the year or the sleeve of a reissue
+        """)
+      ui.styled_text([
+        run("So a recording with a "),
+        run("✗", bad),
+        run(" is a suspect if a link has a "),
+        run("✓", good),
+        run(" in that column."),
+      ])
+    })
+
+    ui.text(
+      "Browsing is free. A caller has {full_goodwill} ♥ of goodwill: a question costs {question_cost}, and a wrong record {wrong_record_cost}. "
+        + "The right record wins {listeners_per_goodwill} listeners for each ♥ that's left. Losing a caller loses {listeners_lost}."
+    )
+    half = key_guide.size / 2
+    ui.row(
+      () => for keys in key_guide.chunks(half) {
+        ui.column(
+          width: :fill,
+          () => for (key, action) in keys {
+            ui.styled_text([run(key.pad_end(6), key_cap), run(action)], wraps: false)
+          },
+        )
+      }
+    )
+  })
+}
+
+table verdict(listeners: Int) -> Str {
+  8000.. => "They're pulling over to listen. The breakfast show is yours."
+  6500.. => "The switchboard is still lit up. The manager has learned your name."
+  4500.. => "A good night's radio. Somebody has sent in a cake."
+  2000.. => "A loyal few stayed up. You can keep the slot, for now."
+  else   => "It's just you and the cleaner, and she has her own radio."
+}
+
+table outcome(status: Status) -> Str {
+  :waiting   => "still on hold"
+  :delighted => "delighted"
+  :hung_up   => "hung up"
+  :let_go    => "let go"
+}
+
+pub fn tally_card(app: App) {
+  show = app.show
+  ui.panel("That's the show", height: :fill, gap: 1, padding: (2, 1), () => {
+    ui.column(
+      () => for turn, call in show.calls {
+        ui.row(gap: 2, () => {
+          style = if call.status == :delighted { good } else { bad }
+          ui.label(app.callers[turn].title, style: strong, width: :fixed(8))
+          ui.label(show.library.recordings[call.request.answer].title, width: :fixed(26))
+          ui.label(hearts(call.goodwill))
+          ui.label(outcome(call.status), width: :fixed(10))
+          sign = if call.listeners() > 0 { "+" } else { "" }
+          ui.label(
+            sign + call.listeners().with_commas(),
+            style: style,
+            align: :right,
+            width: :fixed(6),
+          )
+        })
+      }
+    )
+    ui.column(() => {
+      ui.label("Listener tally: {show.listeners().with_commas()}", style: accent)
+      ui.progress_bar(show.listeners(), best_tally, style: accent, width: :fixed(63))
+      ui.label(
+        "You began with {opening_listeners.with_commas()}. A perfect show ends with {best_tally.with_commas()}.",
+        style: muted,
+      )
+    })
+
+    ui.text(verdict(show.listeners()))
+    ui.label("This was seed {show.seed}.", style: muted)
+  })
+}
