@@ -78,10 +78,10 @@ fn values(library: Library, topic: Topic, filters: [Detail]) -> List<Row> {
 
 pub fn Browser.selected_row(self, library: Library) -> Row? { @rows(library).get(@here.selected) }
 
-// The recording whose entry is open, or else the one that's selected.
+// The recording that's selected, or else the one whose entry is open.
 pub fn Browser.recording_in_hand(self, library: Library) -> RecordingId? {
-  if @here.page is :entry(:recording(id)) { return id }
-  if @selected_row(library) is some(:link(Link { entry: :recording(id), .. })) { id } else { none }
+  if @selected_row(library) is some(:link(Link { entry: :recording(id), .. })) { return id }
+  if @here.page is :entry(:recording(id)) { id } else { none }
 }
 
 pub fn Browser.select(edit self, row: Size) { @here.selected = row }

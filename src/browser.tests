@@ -65,3 +65,12 @@ test "going back retraces links, and restores the selection and the search" {
 
   expect names(browser).size == 4
 }
+
+test "on a recording's entry, a selected cover is in hand instead of it" {
+  library = small_library()
+  var browser = Browser()
+  browser.open(:entry(:recording(beacon)))
+  expect browser.recording_in_hand(library) == beacon
+  browser.select(4)
+  expect browser.recording_in_hand(library) == beacon_cover
+}
