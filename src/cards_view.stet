@@ -40,7 +40,9 @@ pub fn help_card() {
         run("✗", bad),
         run(" is a suspect if a link has a "),
         run("✓", good),
-        run(" in that column."),
+        run(
+          " in that column. Look one step on, too: at its singer's bands, its band's singers and its album's tracks."
+        ),
       ])
     })
 

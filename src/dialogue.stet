@@ -97,6 +97,8 @@ fn memory(library: Library, caller: Caller, detail: Detail) -> Text {
       "There's this song about {subject.phrase}.",
     ]
     :year(year) => ["It came out {caller.occasion}, so {year}."]
+    // Without "solo", this could be taken to fit what the same singer recorded with a band.
+    :artist(artist) if library.artists[artist].is_solo() => ["It's a solo record by {artist.name}."]
     :artist(artist) => ["It's by {artist.name}, I'm certain.", "{artist.name} put it out."]
     :singer(singer) => ["That's {singer.name} singing.", "I'd know {singer.name}'s voice anywhere."]
     :voice(voice) => ["A {voice.name} sings it.", "It's a {voice.name}, with a lovely voice."]
@@ -141,7 +143,7 @@ pub fn explanation(library: Library, caller: Caller, request: Request) -> Text {
       "the {id.year} {version} by {id.artist.name}"
     }
     :former_band(id) => "{answer.singer.name}'s old band, {id.name}"
-    :other_singer(id) => "the band's other singer, {id.name}"
+    :other_singer(id) => "the band with {id.name}, but this one has {answer.singer.name}"
     :next_track(id) => "the track beside it, {id.title}"
     :reissue(id) => "its {id.year} reissue on {id.title}"
   }

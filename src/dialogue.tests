@@ -37,3 +37,8 @@ test "the explanation names the record, the wrong detail and its link" {
 }
 
 test "nobody rings twice in one show" (seed: u64) { expect Set.of(cast(seed)).size == caller_count }
+
+test "a solo act isn't worded like its singer" {
+  expect memory(small_library(), :sid, :artist(fixtures.ada_solo))
+    == "It's a solo record by Ada Finch."
+}

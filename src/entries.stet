@@ -1,7 +1,7 @@
 // The library as the player reads it: an entry for each recording, artist, album and person, with
 // links to other entries.
 import ./details { Detail, Topic, fact }
-import ./library { AlbumId, ArtistId, Library, PersonId, RecordingId, Role, Stint }
+import ./library { AlbumId, ArtistId, Library, PersonId, RecordingId, Role, Sleeve, Stint }
 
 pub type Entry = recording(RecordingId) | artist(ArtistId) | album(AlbumId) | person(PersonId)
 
@@ -18,7 +18,7 @@ pub fn Entry.title(self, library: Library) -> Str {
 }
 
 // What the entry says, in the form that a caller's details take.
-pub fn Entry.facts(self, library: Library) -> List<Detail> {
+fn Entry.facts(self, library: Library) -> List<Detail> {
   match self {
     :recording(id) => Topic.all.map(topic => fact(library.recordings[id], topic))
     :artist(id) => [:artist(id), :genre(id.genre), :town(id.town)]
@@ -39,7 +39,7 @@ pub fn Entry.summary(self, library: Library) -> Text {
   match self {
     :recording(id) => {
       sound = "{id.genre.name}, {id.pace.name}, {id.sound.name}"
-      "{id.artist.name} · {id.subject.phrase} · {id.voice.name} · {sound}"
+      "{id.artist.name} · {id.voice.name} · {sound} · {id.subject.phrase}"
     }
     :artist(id) => {
       kind = if library.artists[id].is_solo() { "solo act" } else { "band" }
@@ -51,6 +51,35 @@ pub fn Entry.summary(self, library: Library) -> Text {
       "{id.voice.name} · {acts.join(", then ")}"
     }
   }
+}
+
+// The top of the entry's own page. With its title and links, this gives all of its facts.
+pub fn Entry.description(self, library: Library) -> Text {
+  match self {
+    :recording(id) => "A {id.pace.name} {id.genre.name} song about {id.subject.phrase}, with {id.sound.name}, sung by a {id.voice.name}. "
+      + "Released in {id.year} in {sleeve_phrase(id.sleeve)}, by an act from {id.town.title}."
+    :artist(_) => "A {@summary(library)}."
+    :album(id) => {
+      kind = if id.is_compilation { "A compilation of older recordings" } else { "An album" }
+      "{kind} by {id.artist.name}, released in {id.year} in {sleeve_phrase(id.sleeve)}."
+    }
+    :person(id) => {
+      roles = library.career(id).map(((artist, stint)) => {
+        if library.artists[artist].is_solo() {
+          "went solo"
+        } else {
+          "was on {stint.role.name} for {artist.name}"
+        }
+      })
+
+      "A {id.voice.name} who {roles.join(", and then ")}."
+    }
+  }
+}
+
+fn sleeve_phrase(sleeve: Sleeve) -> Text {
+  article = if sleeve == :orange { "an" } else { "a" }
+  "{article} {sleeve.name} sleeve"
 }
 
 fn act_name(library: Library, id: ArtistId) -> Text {

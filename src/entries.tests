@@ -61,3 +61,14 @@ test "following the answer's links finds the mistaken detail" (seed: u64) {
     expect source.agrees_with(library, call.request.mistake.detail) == true
   }
 }
+
+test "an entry describes itself in a sentence or two" {
+  library = small_library()
+  expect Entry.recording(beacon).description(library)
+    == "A slow folk song about a lighthouse, with flute, sung by a woman. "
+      + "Released in 1965 in a red sleeve, by an act from Fenby."
+  expect Entry.artist(herons).description(library) == "A folk band from Fenby."
+  expect Entry.album(best_of).description(library).ends_with("released in 1975 in a blue sleeve.")
+  expect Entry.person(ada).description(library)
+    == "A woman who was on vocals for The Tin Herons, and then went solo."
+}

@@ -62,7 +62,7 @@ fn heading(library: Library, call: Call, browser: Browser, row_count: Size) {
     }
     :entry(entry) => ui.row(gap: 1, () => {
       ui.styled_text(marks(library, call, entry), wraps: false, width: :fixed(6))
-      ui.text(entry.facts(library).map(fact => fact.note(library)).join(", "), width: :fill)
+      ui.text(entry.description(library), width: :fill)
     })
     :topics | :values(_) => filter_line(library, browser)
   }
