@@ -49,3 +49,12 @@ test "the tally adds up every call" {
 
   expect show.listeners() == 1000 + 5 * 1000 + 800 + 600 - 100
 }
+
+// If this changes, seeds that players have passed on no longer give the shows that they did.
+test "seed 1 gives the show that it always has" {
+  show = Show(1)
+  expect show.calls.map(call => show.library.recordings[call.request.answer].title) == [
+    "Canary Blues", "Hotline Serenade", "Midnight Southpaw", "One More Rosebud", "Nobody's Icicle",
+    "One More Jackpot", "One More Ghost", "Hey, Tightrope!",
+  ]
+}

@@ -1,4 +1,5 @@
 // A Session runs the view with no terminal.
+import random
 import ./details { fits }
 import ./library { RecordingId }
 
@@ -149,4 +150,80 @@ test "a show ends with a tally of every caller" {
   expect player.types("ngy1") == screen
   _ = player.types("q")
   expect player.session.has_quit()
+}
+
+// y is here three times, so that offers are often accepted.
+const any_keys: List<Str> = [
+  "1",
+  "2",
+  "3",
+  "4",
+  "5",
+  "6",
+  "p",
+  "g",
+  "n",
+  "y",
+  "y",
+  "y",
+  "f",
+  "c",
+  "/",
+  "?",
+  "e",
+  "é",
+  "\t",
+  "\r",
+  "\x1b",
+  "\x7f",
+  down,
+  left,
+  "\x1b[A",
+  "\x1b[6~",
+  "\x1b[F",
+]
+
+test "whatever is pressed, the requests stay the same and only y costs anything" (
+  seed: u64,
+  choices: List<u8>,
+  columns: u8,
+  rows: u8,
+) {
+  var player = Player(seed)
+  player.session.resize((columns, rows / 4))
+  for choice in choices {
+    key = any_keys[choice % any_keys.size]
+    before = player.app.show.calls
+    _ = player.types(key)
+    expect key == "y" or player.app.show.calls == before
+  }
+
+  fresh = App(seed)
+  expect player.app.show.calls.map(call => call.request)
+    == fresh.show.calls.map(call => call.request)
+  expect player.app.show.library == fresh.show.library and player.app.callers == fresh.callers
+}
+
+test "long sessions of random keys reach the tally" {
+  for seed in 0..3 {
+    var player = Player(u64(seed)), rng = random.new(seed), presses = 0
+    while player.app.mode != :tally and presses < 20_000 {
+      _ = player.types(any_keys[rng.below(any_keys.size)])
+      presses += 1
+    }
+
+    expect player.app.mode == :tally and player.app.show.calls.all(call => call.status != :waiting)
+  }
+}
+
+test "all that a caller says, and every note, fits on an 80 by 24 screen" (seed: u64) {
+  var player = Player(seed)
+  for _ in 0..caller_count {
+    for keys in ["", "4y", "5y", "6y", "gy"] {
+      (call, _) = player.types(keys).cut_text("╰")
+      expect not call.contains("…") and call.contains("│ 3 ")
+    }
+
+    _ = player.types("n")
+  }
 }
