@@ -64,6 +64,7 @@ pub fn Call.ask(edit self, slot: Slot) {
   }
 
   // Questions alone never drive a caller away.
+  claim @wrong_records == old @wrong_records
   claim if @wrong_records.is_empty() { @status == old @status }
 
   if not @can_ask(slot) { return }

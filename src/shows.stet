@@ -75,6 +75,12 @@ pub fn Show.make(edit self, move: Move) {
     @listeners() <= (old self).listeners()
   }
 
+  // The right record always raises it, while the caller is still on the line.
+  claim if (old self).call().status == :waiting
+      and move == :play((old self).call().request.answer) {
+    @listeners() > (old self).listeners()
+  }
+
   edit call = @calls[@current]
   match move {
     :ask(slot) => call.ask(slot)
