@@ -19,3 +19,19 @@
 6. **The same seed gives the same show,** whatever I press and whenever I play.
 7. **The library never contradicts itself.** Nobody sings for a band that they weren't in, and no
    cover is older than its original.
+
+## Other rules
+- A caller always begins with the song's subject, and no two callers in a show want the same subject.
+- The first caller has confused two versions of a song, within their opening three details. Every
+  kind of mistake then turns up at least once, most often in the opening.
+- Between 4 and 30 recordings fit all but at most one of a caller's opening details.
+- A caller is never wrong about the tempo or the act's town.
+- A recording's year and sleeve are those of its first album, even if it was reissued.
+- "By Ada Finch" means her solo act. "Ada Finch sings" also fits what she sang with a band.
+- A question can use up the last of the goodwill, and the offer warns of that.
+- When a call ends, however it ends, the answer, the mistake and all six details are shown.
+- Filters apply to recordings. The other shelves list the artists, albums and singers of those that
+  pass. Filters are cleared for each new caller.
+- `p` plays the selected recording, or if the selected row isn't one, the recording that's open.
+- A seed is any whole number from 0 to 2^64 - 1. The tally and the seed are printed on leaving, and
+  nothing is saved.
