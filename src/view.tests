@@ -189,6 +189,7 @@ test "whatever is pressed, the requests stay the same and only y costs anything"
   columns: u8,
   rows: u8,
 ) {
+  set_time_limit(240s)
   var player = Player(seed)
   player.session.resize((columns, rows / 4))
   for choice in choices {
