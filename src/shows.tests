@@ -1,4 +1,5 @@
 import ./details { fits }
+import ./mistakes { Source }
 
 fn requests_of(show: Show) -> List<Request> { show.calls.map(call => call.request) }
 
@@ -15,6 +16,35 @@ test "each caller wants a different song, which alone fits all but one detail" (
     fitted =
       show.library.recordings.map(card => request.details.count(detail => fits(card, detail)))
     expect fitted[Int(request.answer)] == 5 and fitted.count(count => count >= 5) == 1
+  }
+}
+
+table mixup_of(source: Source) -> Mixup {
+  :other_version(_) => :other_version
+  :former_band(_)   => :former_band
+  :other_singer(_)  => :other_singer
+  :next_track(_)    => :next_track
+  :reissue(_)       => :reissue
+}
+
+test "a show opens with two versions confused, and then has every kind of mistake" (seed: u64) {
+  requests = requests_of(Show(seed))
+  first = requests[0]
+  expect first.mistake.source is :other_version(_) and first.details[..3].has(first.mistake.detail)
+  expect Set.of(requests[1..].map(request => mixup_of(request.mistake.source))) == Set.of(Mixup.all)
+  for request in requests { expect request.mistake.detail is not :pace(_) | :town(_) }
+}
+
+test "each caller opens with a subject of their own, and with 4 to 30 suspects" (seed: u64) {
+  show = Show(seed)
+  requests = requests_of(show)
+  expect Set.of(requests.map(request => request.details[0])).size == 8
+  expect Set.of(requests.map(request => show.library.recordings[request.answer].subject)).size == 8
+  for request in requests {
+    opening = request.details[..3]
+    suspects =
+      show.library.recordings.count(card => opening.count(detail => fits(card, detail)) >= 2)
+    expect opening[0] is :subject(_) and 4 <= suspects <= 30
   }
 }
 
