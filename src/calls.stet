@@ -33,8 +33,24 @@ pub type Call {
   claim every id in @wrong_records { @wrong_records.count(other => other == id) == 1 }
   claim not @wrong_records.has(@request.answer)
 
+  // However many questions are asked, there's goodwill left to win listeners with.
+  claim if @wrong_records.is_empty() { @goodwill > 0 }
+
+  // Once a call is over, nothing changes it.
+  claim every method {
+    if old @status != :waiting { self == old self }
+  }
+
+// The caller is on the line with all their goodwill, and nothing has been asked or played.
+pub spec fn Call.is_untouched(self) -> Bool {
+  @status == :waiting
+    and @goodwill == full_goodwill
+    and @asked.size == 0
+    and @wrong_records.size == 0
+}
+
 pub fn Call.new(take request: Request) -> Call {
-  claim result.request == request and result.status == :waiting and result.goodwill == full_goodwill
+  claim result.request == request and result.is_untouched()
 
   Call { request }
 }
@@ -97,6 +113,7 @@ pub fn Call.play(edit self, id: RecordingId) {
 
 pub fn Call.let_go(edit self) {
   claim @request == old @request and @listeners() <= (old self).listeners()
+  claim if old @status == :waiting { @status == :let_go }
 
   if @status == :waiting { @status = :let_go }
 }

@@ -4,7 +4,7 @@ import ./calls { Call, Slot, full_goodwill, listeners_per_goodwill }
 import ./discography { invent_library }
 import ./library { Library, RecordingId }
 import ./mistakes { Mixup }
-import ./requests { Request, compose, is_fair }
+import ./requests { Request, compose, is_fair, opening_count }
 
 pub const caller_count = 8
 pub const opening_listeners = 1000
@@ -25,8 +25,52 @@ pub type Show {
   // Every request has one answer, and a mistake that comes from a link.
   claim every call in @calls { is_fair(@library.value, call.request) }
 
+  // Callers come one at a time: every earlier call is over, and no later one has begun.
+  claim every at, call in @calls {
+    if at < @current { call.status != :waiting } else if at > @current { call.is_untouched() }
+  }
+
+  // Whatever is done, it's still the show that the seed gave.
+  claim every method { is_same_show(old self, self) }
+
+pub spec fn is_same_show(before: Show, after: Show) -> Bool {
+  after.seed == before.seed
+    and identical(after.library, before.library)
+    and every at in 0..caller_count { after.calls[at].request == before.calls[at].request }
+}
+
+// `after` is the call with this move made and no other. A move that isn't allowed changes nothing.
+spec fn call_takes_move(before: Call, move: Move, after: Call) -> Bool {
+  if before.status != :waiting { return after == before }
+  same_questions = after.asked == before.asked
+  same_records = after.wrong_records == before.wrong_records
+
+  // Call's own claims settle the goodwill, and so which of these two it is.
+  waits_or_hangs_up = after.status is :waiting | :hung_up
+  match move {
+    :ask(slot) if slot < opening_count or before.asked.has(slot) => after == before
+    :ask(slot) => after.asked == before.asked + [slot] and same_records and waits_or_hangs_up
+    :play(id) if id == before.request.answer =>
+      after.status == :delighted and same_questions and same_records
+    :play(id) if before.wrong_records.has(id) => after == before
+    :play(id) =>
+      after.wrong_records == before.wrong_records + [id] and same_questions and waits_or_hangs_up
+    :let_go => after.status == :let_go and same_questions and same_records
+  }
+}
+
+// `after` is the show with this move made, to the caller on the air alone.
+pub spec fn show_takes_move(before: Show, move: Move, after: Show) -> Bool {
+  after.current == before.current
+    and call_takes_move(before.calls[before.current], move, after.calls[before.current])
+    and every at in 0..caller_count { at == before.current or after.calls[at] == before.calls[at] }
+}
+
 // It uses no port, so the seed is all that the show can depend on.
 pub fn Show.new(seed: u64) -> Show uses nothing {
+  claim result.seed == seed and result.current == 0
+  claim every call in result.calls { call.is_untouched() }
+
   var rng = random.new(seed)
 
   // A library that lacks a fair request of some kind is replaced by the seed's next one.
@@ -40,7 +84,8 @@ pub fn Show.new(seed: u64) -> Show uses nothing {
 
 fn line_up_callers(library: Library, edit rng: Rng) -> List<Call>? {
   claim if result is some(calls) {
-    calls.size == caller_count and every call in calls { is_fair(library, call.request) }
+    calls.size == caller_count
+      and every call in calls { is_fair(library, call.request) and call.is_untouched() }
   }
 
   // The first caller teaches the game with a cover. Every kind of mistake follows.
@@ -61,14 +106,26 @@ pub fn Show.call(self) -> read Call { @calls[@current] }
 
 pub fn Show.is_last_call(self) -> Bool { @current == caller_count - 1 }
 
-pub fn Show.listeners(self) -> Int { opening_listeners + @calls.sum(call => call.listeners()) }
+// What the README says that a call is worth. The numbers are its own, and not the code's constants.
+spec fn worth(call: Call) -> Int {
+  match call.status {
+    :waiting => 0
+    :delighted => 200 * (5 - call.asked.size - 2 * call.wrong_records.size)
+    :hung_up | :let_go => -100
+  }
+}
+
+pub fn Show.listeners(self) -> Int {
+  claim result == 1000 + @calls.sum(call => worth(call))
+
+  // The worst show still has listeners, and none beats what the tally calls a perfect one.
+  claim 0 < result <= best_tally
+
+  opening_listeners + @calls.sum(call => call.listeners())
+}
 
 pub fn Show.make(edit self, move: Move) {
-  // Only the caller on the air is affected, and nobody's request ever changes.
-  claim @current == old @current and identical(@library, old @library)
-  claim every at, call in @calls {
-    call.request == (old @calls)[at].request and (at == @current or call == (old @calls)[at])
-  }
+  claim show_takes_move(old self, move, self)
 
   // Nothing but the right record raises the tally.
   claim if move != :play((old self).call().request.answer) {
@@ -92,6 +149,11 @@ pub fn Show.make(edit self, move: Move) {
 // Takes the next call, if this one is over and there's another.
 pub fn Show.take_next_call(edit self) {
   claim identical(@calls, old @calls) and identical(@library, old @library)
+  claim if (old self).call().status == :waiting {
+    @current == old @current
+  } else {
+    @current == min(old @current + 1, caller_count - 1)
+  }
 
   if @call().status != :waiting and not @is_last_call() { @current += 1 }
 }
