@@ -4,7 +4,7 @@ import extra/tui { Key }
 import ./browser { Browser, Shelf }
 import ./calls { Slot }
 import ./dialogue { Caller, cast }
-import ./shows { Move, Show }
+import ./shows { Move, Show, caller_count, is_same_show, show_takes_move }
 
 // Whatever costs goodwill or ends the show is offered first, and done only if y is pressed.
 pub type Offer = move(Move) | quit
@@ -21,8 +21,32 @@ pub type App {
   // Why the last key did nothing, if that isn't obvious.
   pub readonly notice: Text = "",
 }
+  // No move is offered once the call is over.
+  claim if @mode is :offering(:move(_)) { @show.call().status == :waiting }
+
+  // The tally waits for every caller.
+  claim if @mode == :tally {
+    every call in @show.calls { call.status != :waiting }
+  }
+
+  // Whatever is pressed, the library, the callers and their requests are those of the seed.
+  claim every method { is_same_show(old @show, @show) and @callers == old @callers }
+
+// The move that the help says a key offers, if that move can be made now.
+spec fn offers(app: App, key: Key, move: Move) -> Bool {
+  call = app.show.calls[app.show.current]
+  app.mode == :browsing and call.status == :waiting and match move {
+    :ask(slot) => key is :char(digit) and Int(digit) == Int('1') + slot and not call.has_heard(slot)
+    :play(id) => key == :char('p')
+      and app.browser.recording_in_hand(app.show.library.value) == id
+      and not call.wrong_records.has(id)
+    :let_go => key == :char('g')
+  }
+}
 
 pub fn App.new(seed: u64) -> App uses nothing {
+  claim result.show.seed == seed and result.show.current == 0
+
   App { show: Show(seed), callers: cast(seed), browser: Browser() }
 }
 
@@ -39,6 +63,35 @@ pub fn App.press(edit self, key: Key) -> Bool uses nothing {
   // Browsing is free: no call changes unless the player says yes to an offer.
   claim if not (old @mode is :offering(:move(_)) and key == :char('y')) {
     identical(@show.calls, old @show.calls)
+  }
+
+  // A move is on offer just when this key asked for it, so any other key cancels an offer.
+  claim every move: Move {
+    (@mode == :offering(:move(move))) == offers(old self, key, move)
+  }
+
+  // No notice hides an offer.
+  claim if @mode is :offering(_) { @notice == "" }
+
+  // y makes the move that was offered, and that's what the caller responds to.
+  claim if old @mode is :offering(:move(move)) and key == :char('y') {
+    show_takes_move(old @show, move, @show) and @latest == move
+  }
+
+  // Only n moves on, and only from a call that's over, to the next caller or else to the tally.
+  claim if old @mode == :browsing and key == :char('n') and (old @show).call().status != :waiting {
+    if old @show.current == caller_count - 1 {
+      @mode == :tally
+    } else {
+      @show.current == old @show.current + 1 and @latest is none and @browser.filters.is_empty()
+    }
+  } else {
+    @show.current == old @show.current
+  }
+
+  // No single key ends a show that's under way.
+  claim if @mode == :quitting {
+    old @mode is :tally | :quitting or (old @mode == :offering(:quit) and key == :char('y'))
   }
 
   @notice.clear()
@@ -102,6 +155,8 @@ fn App.accept(edit self, offer: Offer) {
 }
 
 fn App.move_on(edit self) {
+  proved require @show.call().status != :waiting
+
   if @show.is_last_call() {
     @mode = :tally
     return

@@ -183,6 +183,35 @@ const any_keys: List<Str> = [
   "\x1b[F",
 ]
 
+test "each offer says what it is, and any key but y cancels it and does nothing else" {
+  var player = Player(1)
+  before = player.types("123")
+  for (offer, words) in [
+    ("4", "Ask “Anything stand out?” for 1 ♥? y/n"),
+    ("p", "Play Canary Blues by The Paper Badgers? If wrong, 2 ♥. y/n"),
+    ("g", "Give up on Walter, and lose 100 listeners? y/n"),
+    ("q", "Leave the show? y/n"),
+  ] {
+    for key in any_keys.filter(key => key != "y") + ["Y", "q"] {
+      expect player.types(offer).contains(words)
+      expect player.types(key) == before
+    }
+  }
+}
+
+test "y with Ctrl or Alt neither accepts an offer nor cancels it" {
+  var player = Player(1)
+  offer = player.types("g")
+  expect player.types(each("\x19", "\x1by")) == offer
+}
+
+test "the offer of a question warns if it would use up the last of the goodwill" {
+  var player = Player(1)
+  expect not player.types("py4").contains("hang up")
+  expect player.types("n" + down + "py4").contains("That's the last: they'll hang up.")
+  expect player.types("y").contains("Click.")
+}
+
 test "whatever is pressed, the requests stay the same and only y costs anything" (
   seed: u64,
   choices: List<u8>,
