@@ -14,17 +14,19 @@ pub type Source =
 
 pub data Mistake { detail: Detail, source: Source }
 
-// Says that the library links this recording to the source, and that the source has the detail.
+// Says that the source is to this recording what the help says it is, and that it has the detail.
 pub spec fn comes_from_link(library: Library, id: RecordingId, mistake: Mistake) -> Bool {
   recording = library.recordings.get(Int(id)) else return false
   match mistake.source {
     :other_version(version) => {
       other = library.recordings.get(Int(version)) else return false
-      other.original == recording.original and fits(other, mistake.detail)
+      version != id and other.original == recording.original and fits(other, mistake.detail)
     }
     :former_band(band) => {
       artist = library.artists.get(Int(band)) else return false
       mistake.detail == :artist(band)
+        and band != recording.artist
+        and artist.lineup.size > 1
         and artist.lineup.any(
           stint => stint.person == recording.singer and stint.last_year < recording.year
         )
@@ -32,18 +34,28 @@ pub spec fn comes_from_link(library: Library, id: RecordingId, mistake: Mistake)
     :other_singer(singer) => {
       artist = library.artists.get(Int(recording.artist)) else return false
       person = library.people.get(Int(singer)) else return false
-      artist.lineup.any(stint => stint.person == singer and stint.role == :vocals)
+      singer != recording.singer
+        and artist.lineup.any(stint => stint.person == singer and stint.role == :vocals)
         and (mistake.detail == :singer(singer) or mistake.detail == :voice(person.voice))
     }
     :next_track(track) => {
       other = library.recordings.get(Int(track)) else return false
-      other.album == recording.album and fits(other, mistake.detail)
+      album = library.albums.get(Int(recording.album)) else return false
+      are_side_by_side(album.tracks, id, track) and fits(other, mistake.detail)
     }
     :reissue(compilation) => {
       album = library.albums.get(Int(compilation)) else return false
-      album.tracks.has(id)
+      album.is_compilation
+        and album.tracks.has(id)
         and (mistake.detail == :year(album.year) or mistake.detail == :sleeve(album.sleeve))
     }
+  }
+}
+
+spec fn are_side_by_side(tracks: [RecordingId], one: RecordingId, other: RecordingId) -> Bool {
+  any at in 1..tracks.size {
+    (tracks[at - 1] == one and tracks[at] == other)
+      or (tracks[at - 1] == other and tracks[at] == one)
   }
 }
 
@@ -70,7 +82,7 @@ fn from_other_versions(library: Library, id: RecordingId) -> List<Mistake> {
 
   var found = List<Mistake>()
   for version: RecordingId, other in library.recordings {
-    if other.original != id.original { continue }
+    if version == id or other.original != id.original { continue }
     for topic in [Topic.year, Topic.artist, Topic.singer, Topic.voice, Topic.genre, Topic.sound] {
       found.push(Mistake { detail: fact(other, topic), source: :other_version(version) })
     }
@@ -85,6 +97,7 @@ fn from_former_bands(library: Library, id: RecordingId) -> List<Mistake> {
   recording = library.recordings[id]
   var found = List<Mistake>()
   for band: ArtistId, artist in library.artists {
+    if band == recording.artist or artist.is_solo() { continue }
     if artist.lineup.any(
       stint => stint.person == recording.singer and stint.last_year < recording.year
     ) {
@@ -100,7 +113,7 @@ fn from_other_singers(library: Library, id: RecordingId) -> List<Mistake> {
 
   var found = List<Mistake>()
   for stint in id.artist.lineup {
-    if stint.role != :vocals { continue }
+    if stint.role != :vocals or stint.person == id.singer { continue }
     source = Source.other_singer(stint.person)
     found.push(Mistake { detail: :singer(stint.person), source })
     found.push(Mistake { detail: :voice(stint.person.voice), source })
@@ -113,9 +126,11 @@ fn from_next_tracks(library: Library, id: RecordingId) -> List<Mistake> {
   claim every mistake in result { comes_from_link(library, id, mistake) }
 
   var found = List<Mistake>()
-  for track: RecordingId, other in library.recordings {
-    // An album's tracks are filed in order, one after another.
-    if other.album != id.album or (Int(track) - Int(id)).abs() != 1 { continue }
+  tracks = id.album.tracks
+  for at in 1..tracks.size {
+    if tracks[at - 1] != id and tracks[at] != id { continue }
+    track = if tracks[at] == id { tracks[at - 1] } else { tracks[at] }
+    other = library.recordings[track]
     for topic in [Topic.subject, Topic.sound] {
       found.push(Mistake { detail: fact(other, topic), source: :next_track(track) })
     }

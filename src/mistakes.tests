@@ -29,6 +29,21 @@ test "neighboring tracks run together, but only on one album" {
   expect wrong_details(jalopy, :next_track).is_empty()
 }
 
+test "the track beside it is the one on the album's own list, and none further off" {
+  var library = small_library()
+  library.albums[0].tracks = [jalopy, boxcar, beacon, beacon_cover]
+  var sources = possible_mistakes(library, boxcar, :next_track).map(mistake => mistake.source)
+  sources.dedup()
+  expect sources == [:next_track(jalopy), :next_track(beacon)]
+}
+
+test "a singer's earlier solo act isn't her former band" {
+  var library = small_library()
+  library.artists[ada_solo].lineup[0].first_year = 1960
+  library.artists[ada_solo].lineup[0].last_year = 1963
+  expect possible_mistakes(library, beacon, :former_band).is_empty()
+}
+
 test "a compilation lends its year, and its sleeve if that's different" {
   expect wrong_details(beacon, :reissue) == [:year(1975), :sleeve(:blue)]
   expect wrong_details(jalopy, :reissue) == [:year(1975)]
