@@ -38,6 +38,11 @@ pub fn Row.name(self, library: Library) -> Text {
 }
 
 pub fn Browser.rows(self, library: Library) -> List<Row> {
+  // An entry's page lists all of its links, unless the player is searching it.
+  claim if @here.page is :entry(entry) and @here.search == "" {
+    result == entry.links(library).map(link => Row.link(link))
+  }
+
   rows: List<Row> = match @here.page {
     :shelf(shelf) =>
       shelved(library, shelf, @filters).map(entry => Row.link(link_to(library, "", entry)))
@@ -93,6 +98,10 @@ pub fn Browser.search_for(edit self, take search: Text) {
 pub fn Browser.open(edit self, page: Page) { @history.push(replace(edit @here, Visit { page })) }
 
 pub fn Browser.follow(edit self, library: Library) {
+  claim if (old self).selected_row(library) is some(:link(link)) {
+    @here.page == :entry(link.entry) and @here.search == ""
+  }
+
   row = @selected_row(library) else return
   match row {
     :link(link) => @open(:entry(link.entry))

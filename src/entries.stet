@@ -1,7 +1,10 @@
 // The library as the player reads it: an entry for each recording, artist, album and person, with
 // links to other entries.
-import ./details { Detail, Topic, fact }
-import ./library { AlbumId, ArtistId, Library, PersonId, RecordingId, Role, Sleeve, Stint }
+import ./details { Detail, Topic, fact, fits }
+import ./library {
+  AlbumId, ArtistId, Library, PersonId, Recording, RecordingId, Role, Sleeve, Stint,
+}
+import ./mistakes { Mistake, Source, comes_from_link }
 
 pub type Entry = recording(RecordingId) | artist(ArtistId) | album(AlbumId) | person(PersonId)
 
@@ -29,6 +32,34 @@ fn Entry.facts(self, library: Library) -> List<Detail> {
 
 // Whether the entry agrees with a detail, or none if it says nothing on that topic.
 pub fn Entry.agrees_with(self, library: Library, detail: Detail) -> Bool? {
+  // A recording is judged on every detail, and by the same test that gives a request one answer.
+  claim if self is :recording(id) { result == fits(library.recordings[id], detail) }
+  claim if self is :artist(id) {
+    match detail {
+      :artist(artist) => result == (artist == id)
+      :genre(genre) => result == (genre == library.artists[id].genre)
+      :town(town) => result == (town == library.artists[id].town)
+      else => result is none
+    }
+  }
+
+  claim if self is :album(id) {
+    match detail {
+      :artist(artist) => result == (artist == library.albums[id].artist)
+      :year(year) => result == (year == library.albums[id].year)
+      :sleeve(sleeve) => result == (sleeve == library.albums[id].sleeve)
+      else => result is none
+    }
+  }
+
+  claim if self is :person(id) {
+    match detail {
+      :singer(singer) => result == (singer == id)
+      :voice(voice) => result == (voice == library.people[id].voice)
+      else => result is none
+    }
+  }
+
   facts = @facts(library)
   stated = try facts.first_where(stated => stated.topic() == detail.topic())
   stated == detail
@@ -88,6 +119,8 @@ fn act_name(library: Library, id: ArtistId) -> Text {
 
 // A link that's dated by the entry itself.
 pub fn link_to(library: Library, relation: Str, entry: Entry) -> Link {
+  claim result.entry == entry
+
   years = match entry {
     :recording(id) => "{id.year}"
     :album(id) => "{id.year}"
@@ -122,6 +155,19 @@ pub fn Entry.links(self, library: Library) -> List<Link> {
 }
 
 fn recording_links(library: Library, id: RecordingId) -> List<Link> {
+  claim leads_to(result, :artist(library.recordings[id].artist))
+  claim leads_to(result, :person(library.recordings[id].singer))
+  claim leads_to(result, :album(library.recordings[id].album))
+  claim every reissue: AlbumId, album in library.albums {
+    if album.is_compilation and album.tracks.has(id) { leads_to(result, :album(reissue)) }
+  }
+
+  claim every version: RecordingId, other in library.recordings {
+    if version != id and other.original == library.recordings[id].original {
+      leads_to(result, :recording(version))
+    }
+  }
+
   var links: List<Link> = [
     link_to(library, "Artist", :artist(id.artist)),
     link_to(library, "Singer", :person(id.singer)),
@@ -129,7 +175,10 @@ fn recording_links(library: Library, id: RecordingId) -> List<Link> {
   ]
   for album in library.reissues(id) { links.push(link_to(library, "Reissue", :album(album))) }
 
-  for version in library.other_versions(id) {
+  versions = library.other_versions(id)
+  for at, version in versions {
+    invariant every done in versions[..at] { leads_to(links, :recording(done)) }
+
     relation = if version == id.original { "Original" } else { "Cover" }
     links.push(link_to(library, relation, :recording(version)))
   }
@@ -138,6 +187,8 @@ fn recording_links(library: Library, id: RecordingId) -> List<Link> {
 }
 
 fn artist_links(library: Library, id: ArtistId) -> List<Link> {
+  claim every stint in library.artists[id].lineup { leads_to(result, :person(stint.person)) }
+
   var links = id.lineup.map(stint => Link {
     relation: role_title(stint.role),
     years: span([stint]),
@@ -153,6 +204,8 @@ fn artist_links(library: Library, id: ArtistId) -> List<Link> {
 }
 
 fn album_links(library: Library, id: AlbumId) -> List<Link> {
+  claim every track in library.albums[id].tracks { leads_to(result, :recording(track)) }
+
   var links: List<Link> = [link_to(library, "Artist", :artist(id.artist))]
   for at, track in id.tracks {
     links.push(link_to(library, "Track {at + 1}", :recording(track)))
@@ -162,6 +215,10 @@ fn album_links(library: Library, id: AlbumId) -> List<Link> {
 }
 
 fn person_links(library: Library, id: PersonId) -> List<Link> {
+  claim every act: ArtistId, artist in library.artists {
+    if artist.lineup.any(stint => stint.person == id) { leads_to(result, :artist(act)) }
+  }
+
   var links = library.career(id).map(((artist, stint)) => Link {
     relation: role_title(stint.role),
     years: span([stint]),
@@ -173,4 +230,44 @@ fn person_links(library: Library, id: PersonId) -> List<Link> {
   }
 
   links
+}
+
+spec fn leads_to(links: [Link], entry: Entry) -> Bool {
+  any link in links { link.entry == entry }
+}
+
+spec fn entry_of(source: Source) -> Entry {
+  match source {
+    :other_version(id) | :next_track(id) => :recording(id)
+    :former_band(id) => :artist(id)
+    :other_singer(id) => :person(id)
+    :reissue(id) => :album(id)
+  }
+}
+
+// Where the help sends the player from a recording: to the source itself, or a step short of it.
+spec fn first_stop(recording: Recording, source: Source) -> Entry {
+  match source {
+    :other_version(_) | :reissue(_) => entry_of(source)
+    :former_band(_) => :person(recording.singer)
+    :other_singer(_) => :artist(recording.artist)
+    :next_track(_) => :album(recording.album)
+  }
+}
+
+// One or two links lead from the right recording to the source of the mistake, whose entry agrees
+// with the wrong detail.
+pub proof fn mistake_can_be_found(
+  library: Library,
+  id: RecordingId,
+  mistake: Mistake,
+  stop: Entry,
+) {
+  require comes_from_link(library, id, mistake)
+  require stop == first_stop(library.recordings[id], mistake.source)
+
+  spec source = entry_of(mistake.source)
+  claim if Entry.recording(id).links(library) returns links { leads_to(links, stop) }
+  claim if stop.links(library) returns links { stop == source or leads_to(links, source) }
+  claim if source.agrees_with(library, mistake.detail) returns agrees { agrees == true }
 }

@@ -76,6 +76,12 @@ pub fn Artist.singers(self) -> List<Stint> { @lineup.filter(stint => stint.role 
 
 // Every stint of this person's, with the artist that it was for, earliest first.
 pub fn Library.career(self, person: PersonId) -> List<(ArtistId, Stint)> {
+  claim every id: ArtistId, artist in @artists {
+    every stint in artist.lineup {
+      if stint.person == person { result.has((id, stint)) }
+    }
+  }
+
   var career = List<(ArtistId, Stint)>()
   for id: ArtistId, artist in @artists {
     for stint in artist.lineup {
@@ -88,6 +94,10 @@ pub fn Library.career(self, person: PersonId) -> List<(ArtistId, Stint)> {
 
 // The recordings that pass a test, earliest first.
 pub fn Library.recordings_where(self, passes: fn(Recording) -> Bool) -> List<RecordingId> {
+  claim every id: RecordingId {
+    result.has(id) == (Int(id) < @recordings.size and passes(@recordings[id]))
+  }
+
   var found = List<RecordingId>()
   for id: RecordingId, recording in @recordings {
     if passes(recording) { found.push(id) }
@@ -98,6 +108,10 @@ pub fn Library.recordings_where(self, passes: fn(Recording) -> Bool) -> List<Rec
 
 // The albums that pass a test, earliest first.
 pub fn Library.albums_where(self, passes: fn(Album) -> Bool) -> List<AlbumId> {
+  claim every id: AlbumId {
+    result.has(id) == (Int(id) < @albums.size and passes(@albums[id]))
+  }
+
   var found = List<AlbumId>()
   for id: AlbumId, album in @albums {
     if passes(album) { found.push(id) }
@@ -108,6 +122,10 @@ pub fn Library.albums_where(self, passes: fn(Album) -> Bool) -> List<AlbumId> {
 
 // The song's other recordings, earliest first.
 pub fn Library.other_versions(self, id: RecordingId) -> List<RecordingId> {
+  claim every version: RecordingId, other in @recordings {
+    result.has(version) == (version != id and other.original == @recordings[id].original)
+  }
+
   @recordings_where(other => other.original == id.original).filter(other => other != id)
 }
 
