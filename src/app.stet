@@ -32,11 +32,15 @@ pub type App {
   // Whatever is pressed, the library, the callers and their requests are those of the seed.
   claim every method { is_same_show(old @show, @show) and @callers == old @callers }
 
+spec fn is_number_of(slot: Slot, key: Key) -> Bool {
+  key is :char(digit) and Int(digit) == Int('1') + slot
+}
+
 // The move that the help says a key offers, if that move can be made now.
 spec fn offers(app: App, key: Key, move: Move) -> Bool {
   call = app.show.calls[app.show.current]
   app.mode == :browsing and call.status == :waiting and match move {
-    :ask(slot) => key is :char(digit) and Int(digit) == Int('1') + slot and not call.has_heard(slot)
+    :ask(slot) => is_number_of(slot, key) and not call.has_heard(slot)
     :play(id) => key == :char('p')
       and app.browser.recording_in_hand(app.show.library.value) == id
       and not call.wrong_records.has(id)
@@ -87,6 +91,14 @@ pub fn App.press(edit self, key: Key) -> Bool uses nothing {
     }
   } else {
     @show.current == old @show.current
+  }
+
+  // A detail's number turns its filter on or off, once it's been heard.
+  claim every slot: Slot {
+    if old @mode == :browsing and is_number_of(slot, key) and (old @show).call().has_heard(slot) {
+      detail = (old @show).call().request.details[slot]
+      @browser.filters.has(detail) == not (old @browser.filters).has(detail)
+    }
   }
 
   // No single key ends a show that's under way.

@@ -1,6 +1,6 @@
 // Where the player is in the library, how they got there, and which filters are on. It's given the
 // library alone, so nothing here can cost goodwill or give an answer away.
-import ./details { Detail, Topic, fact, misses }
+import ./details { Detail, Topic, fact, fits, misses }
 import ./entries { Entry, Link, link_to }
 import ./library { Library, Recording, RecordingId }
 
@@ -23,8 +23,20 @@ pub type Browser {
   pub readonly here: Visit = Visit { page: :shelf(:recordings) },
   pub readonly history: List<Visit> = [],
   pub readonly shelf: Shelf = :recordings,
-  // There's one on each topic at most, since no recording fits two.
   pub readonly filters: List<Detail> = [],
+}
+  // There's one filter on each topic at most, since no recording fits two.
+  claim every one in @filters {
+    every other in @filters { one == other or one.topic() != other.topic() }
+  }
+
+spec fn fits_all(library: Library, id: RecordingId, filters: [Detail]) -> Bool {
+  recording = library.recordings.get(Int(id)) else return false
+  every filter in filters { fits(recording, filter) }
+}
+
+spec fn lists(rows: [Row], entry: Entry) -> Bool {
+  any row in rows { row is :link(link) and link.entry == entry }
 }
 
 pub fn Browser.new() -> Browser { Browser {} }
@@ -43,6 +55,15 @@ pub fn Browser.rows(self, library: Library) -> List<Row> {
     result == entry.links(library).map(link => Row.link(link))
   }
 
+  // The shelf has just the recordings that fit every filter and have the search in their title.
+  claim if @here.page == :shelf(:recordings) {
+    every id: RecordingId, recording in library.recordings {
+      lists(result, :recording(id))
+        == (fits_all(library, id, @filters)
+          and recording.title.lower_ascii().contains(@here.search.lower_ascii()))
+    }
+  }
+
   rows: List<Row> = match @here.page {
     :shelf(shelf) =>
       shelved(library, shelf, @filters).map(entry => Row.link(link_to(library, "", entry)))
@@ -57,6 +78,10 @@ pub fn Browser.rows(self, library: Library) -> List<Row> {
 
 // The recordings that pass the filters, or else their artists, albums or singers, by name.
 fn shelved(library: Library, shelf: Shelf, filters: [Detail]) -> List<Entry> {
+  claim if shelf == :recordings {
+    every id: RecordingId { result.has(:recording(id)) == fits_all(library, id, filters) }
+  }
+
   passing = library.recordings_where(recording => misses(recording, filters) == 0)
   found: List<Entry> = match shelf {
     :recordings => passing.map(id => Entry.recording(id))
@@ -124,6 +149,11 @@ pub fn Browser.open_shelf(edit self, shelf: Shelf) {
 
 // Turns a filter on or off, and shows the result.
 pub fn Browser.toggle_filter(edit self, detail: Detail) {
+  claim @filters.has(detail) == not (old @filters).has(detail)
+  claim every other: Detail {
+    if other.topic() != detail.topic() { @filters.has(other) == (old @filters).has(other) }
+  }
+
   was_on = @filters.has(detail)
   @filters.retain(filter => filter.topic() != detail.topic())
   if not was_on { @filters.push(detail) }
@@ -131,6 +161,8 @@ pub fn Browser.toggle_filter(edit self, detail: Detail) {
 }
 
 pub fn Browser.clear_filters(edit self) {
+  claim @filters.is_empty()
+
   @filters.clear()
   @open_shelf(@shelf)
 }

@@ -1,3 +1,6 @@
+import random
+import ./discography { invent_library }
+import ./library { AlbumId }
 import ./fixtures { beacon, beacon_cover, small_library }
 
 fn names(browser: Browser) -> List<Text> {
@@ -73,4 +76,56 @@ test "on a recording's entry, a selected cover is in hand instead of it" {
   expect browser.recording_in_hand(library) == beacon
   browser.select(4)
   expect browser.recording_in_hand(library) == beacon_cover
+}
+
+// What a shelf should have, worked out one recording at a time.
+fn model_shelf(library: Library, shelf: Shelf, filters: [Detail]) -> Set<Entry> {
+  var entries = Set<Entry>()
+  for id: RecordingId, recording in library.recordings {
+    if filters.any(filter => fact(recording, filter.topic()) != filter) { continue }
+    match shelf {
+      :recordings => entries.add(:recording(id))
+      :artists => entries.add(:artist(recording.artist))
+      :singers => entries.add(:person(recording.singer))
+      :albums => for album: AlbumId, _ in library.albums {
+        if album.tracks.has(id) { entries.add(:album(album)) }
+      }
+    }
+  }
+
+  entries
+}
+
+test "every shelf and every count agrees with a plain search" (
+  seed: u64,
+  topics: [Topic; 3],
+  counted: Topic,
+) {
+  set_time_limit(120s)
+  var rng = random.new(seed), browser = Browser()
+  library = invent_library(edit rng)
+
+  // The filters are all one recording's, so that something passes them.
+  sample = library.recordings[rng.below(library.recordings.size)]
+  for topic in topics {
+    browser.toggle_filter(fact(sample, topic))
+    for shelf in Shelf.all {
+      browser.open_shelf(shelf)
+      listed = browser.rows(library)
+        .filter_map(row => if row is :link(link) { some(link.entry) } else { none })
+      expected = model_shelf(library, shelf, browser.filters)
+      expect Set.of(listed) == expected and listed.size == expected.size
+    }
+  }
+
+  browser.open(:values(counted))
+  others = browser.filters.filter(filter => filter.topic() != counted)
+  var total = 0
+  for row in browser.rows(library) {
+    :value(detail, count) = row else panic("this page has only values")
+    expect count == model_shelf(library, :recordings, others + [detail]).size
+    total += count
+  }
+
+  expect total == model_shelf(library, :recordings, others).size
 }
