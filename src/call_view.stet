@@ -1,40 +1,34 @@
 // Draws the call: what's being said, the caller's goodwill, and the host's notes of the details.
 import extra/term_ui as ui
 import extra/tui { Run, Style }
-import ./app { App }
-import ./calls { Call, Slot, full_goodwill }
-import ./dialogue { explanation, question, speech, sung_line }
+import ./calls { Slot, full_goodwill }
+import ./desk { Desk }
+import ./dialogue { question, sung_line }
 import ./palette { accent, bad, good, key_cap, muted, plain, run }
 import ./requests { detail_count, opening_count }
 
-pub fn call_panel(app: App) {
-  call = app.show.call()
-  caller = app.caller()
-  title = "{caller.title}, {caller.job}  {hearts(call.goodwill)}"
-  border = if call.status == :delighted {
+pub fn call_panel(desk: Desk) {
+  title = "{desk.caller.title}, {desk.caller.job}  {hearts(desk.goodwill)}"
+  border = if desk.status == :delighted {
     good
-  } else if call.status == :waiting {
+  } else if desk.status == :waiting {
     plain
   } else {
     bad
   }
 
   ui.panel(title, padding: (1, 0), border_style: border, () => {
-    conversation(app, call)
+    conversation(desk)
     ui.row(() => {
-      ui.column(width: :fill, () => for slot in 0..opening_count { note(app, call, slot) })
-      ui.column(
-        width: :fill,
-        () => for slot in opening_count..detail_count { note(app, call, slot) },
-      )
+      ui.column(width: :fill, () => for slot in 0..opening_count { note(desk, slot) })
+      ui.column(width: :fill, () => for slot in opening_count..detail_count { note(desk, slot) })
     })
   })
 }
 
 pub fn hearts(goodwill: Int) -> Text { "♥".repeat(goodwill) + "♡".repeat(full_goodwill - goodwill) }
 
-fn outcome(call: Call) -> Run {
-  listeners = call.listeners()
+fn outcome(listeners: Int) -> Run {
   if listeners > 0 {
     run("+{listeners.with_commas()} listeners. ", good)
   } else {
@@ -42,36 +36,33 @@ fn outcome(call: Call) -> Run {
   }
 }
 
-fn conversation(app: App, call: Call) {
-  library = app.show.library.value
-  if app.latest is some(:play(id)) {
-    ui.text(sung_line(library, id), style: Style { color: :magenta, italic: true })
+fn conversation(desk: Desk) {
+  if desk.latest is some(:play(id)) {
+    ui.text(sung_line(desk.library.value, id), style: Style { color: :magenta, italic: true })
   }
 
-  if app.latest is some(:ask(slot)) {
-    ui.text("You: {question(call.request.details[slot].topic())}", style: muted)
-  }
+  if desk.latest is some(:ask(slot)) { ui.text("You: {question(desk.topics[slot])}", style: muted) }
 
-  ui.text(speech(library, app.caller(), call, app.latest))
-  if call.status != :waiting {
-    ui.styled_text([outcome(call), run(explanation(library, app.caller(), call.request))])
+  ui.text(desk.speech)
+  if desk.ending is some(ending) {
+    ui.styled_text([outcome(ending.listeners), run(ending.explanation)])
   }
 }
 
-fn note(app: App, call: Call, slot: Slot) {
+fn note(desk: Desk, slot: Slot) {
   number = run("{slot + 1} ", key_cap)
-  detail = call.notes()[slot] else return ui.styled_text(
-    [number, run("ask {question(call.request.details[slot].topic())}", muted)],
+  detail = desk.notes[slot] else return ui.styled_text(
+    [number, run("ask {question(desk.topics[slot])}", muted)],
     wraps: false,
   )
 
-  words = detail.note(app.show.library.value)
-  box = if app.browser.filters.has(detail) {
+  words = detail.note(desk.library.value)
+  box = if desk.browser.filters.has(detail) {
     run("[x] {words}", accent)
   } else {
     run("[ ] {words}")
   }
 
-  is_exposed = call.status != :waiting and detail == call.request.mistake.detail
+  is_exposed = desk.ending?.wrong_detail == detail
   ui.styled_text([number, box, run(if is_exposed { " ✗" } else { "" }, bad)], wraps: false)
 }

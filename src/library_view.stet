@@ -1,22 +1,22 @@
 // Draws the library: a shelf, an entry with its links, or the choice of a filter.
 import extra/term_ui as ui
 import extra/tui { Run, Style }
-import ./app { App }
 import ./browser { Browser, Page, Row, Shelf }
-import ./calls { Call }
+import ./desk { Desk }
 import ./entries { Entry }
 import ./library { Library }
 import ./palette { accent, bad, good, key_cap, muted, run }
 
-pub fn library_panel(edit app: App) {
-  library = app.show.library
-  browser = app.browser
-  call = copy app.show.call()
+// Returns the row that's now selected.
+pub fn library_panel(desk: Desk) -> Size {
+  library = desk.library
+  browser = desk.browser
   rows = browser.rows(library.value)
+  var selected = browser.here.selected
   ui.panel(title(library.value, browser.here.page), height: :fill, padding: (1, 0), () => {
-    heading(library.value, call, browser, rows.size)
-    if app.mode == :searching or not browser.here.search.is_empty() {
-      cursor = if app.mode == :searching { "_" } else { "" }
+    heading(desk, rows.size)
+    if desk.mode == :searching or not browser.here.search.is_empty() {
+      cursor = if desk.mode == :searching { "_" } else { "" }
       ui.styled_text(
         [run("Name has: ", muted), run(browser.here.search + cursor, accent)],
         wraps: false,
@@ -30,12 +30,10 @@ pub fn library_panel(edit app: App) {
 
     // Each page has a list of its own, so that it doesn't inherit another's scroll position.
     name = "{browser.history.size} {browser.here.page}"
-    selected = ui.list(name, rows.size, browser.here.selected, at => {
-      list_row(library.value, call, browser.here.page, rows[at])
-    })
-
-    app.select(selected)
+    selected = ui.list(name, rows.size, selected, at => { list_row(desk, rows[at]) })
   })
+
+  selected
 }
 
 fn title(library: Library, page: Page) -> Text {
@@ -54,14 +52,16 @@ table kind(entry: Entry) -> Str {
   :person(_)    => "Musician"
 }
 
-fn heading(library: Library, call: Call, browser: Browser, row_count: Size) {
+fn heading(desk: Desk, row_count: Size) {
+  library = desk.library.value
+  browser = desk.browser
   match browser.here.page {
     :shelf(current) => {
       ui.styled_text(shelf_tabs(current, row_count), wraps: false)
       filter_line(library, browser)
     }
     :entry(entry) => ui.row(gap: 1, () => {
-      ui.styled_text(marks(library, call, entry), wraps: false, width: :fixed(6))
+      ui.styled_text(marks(desk, entry), wraps: false, width: :fixed(6))
       ui.text(entry.description(library), width: :fill)
     })
     :topics | :values(_) => filter_line(library, browser)
@@ -90,14 +90,15 @@ fn filter_line(library: Library, browser: Browser) {
   ui.styled_text([run("Filters: ", muted), chosen])
 }
 
-fn list_row(library: Library, call: Call, page: Page, row: Row) {
+fn list_row(desk: Desk, row: Row) {
+  library = desk.library.value
   ui.row(gap: 1, () => match row {
     :link(link) => {
-      is_spent = link.entry is :recording(id) and call.wrong_records.has(id)
+      is_spent = link.entry is :recording(id) and desk.wrong_records.has(id)
       name = run(link.entry.title(library), Style { bold: not is_spent, strike: is_spent })
       columns(
-        page,
-        marks(library, call, link.entry),
+        desk.browser.here.page,
+        marks(desk, link.entry),
         link.relation,
         name,
         run(link.years),
@@ -143,10 +144,10 @@ fn columns(page: Page, marks: [Run], relation: Str, name: Run, years: Run, summa
 }
 
 // One mark for each of the caller's details. A detail that hasn't been heard gets no verdict.
-fn marks(library: Library, call: Call, entry: Entry) -> List<Run> {
-  call.notes().map(note => {
+fn marks(desk: Desk, entry: Entry) -> List<Run> {
+  desk.notes.map(note => {
     detail = note else return run(" ")
-    match entry.agrees_with(library, detail) {
+    match entry.agrees_with(desk.library.value, detail) {
       some(true) => run("✓", good)
       some(false) => run("✗", bad)
       none => run("·", muted)

@@ -5,6 +5,7 @@ import ./app { App, Offer }
 import ./call_view { call_panel }
 import ./calls { listeners_lost, question_cost, wrong_record_cost }
 import ./cards_view { help_card, tally_card }
+import ./desk { Desk }
 import ./dialogue { question }
 import ./library_view { library_panel }
 import ./palette { accent, bad, key_cap, muted, run, strong }
@@ -14,36 +15,41 @@ pub fn draw(edit app: App) {
   ui.intercept_keys(event => event is :key(key, :plain) and app.press(key))
   if app.mode == :quitting { return ui.quit() }
 
-  header(app)
+  desk = Desk(app)
+  header(desk)
   match app.mode {
     :help => help_card()
     :tally => tally_card(app)
     else => {
-      call_panel(app)
-      library_panel(edit app)
+      call_panel(desk)
+      app.select(library_panel(desk))
     }
   }
 
-  ui.row(padding: (1, 0), () => ui.styled_text(key_line(app), width: :fill))
+  footer(desk)
 }
 
-fn header(app: App) {
+fn header(desk: Desk) {
   ui.row(padding: (1, 0), () => {
     ui.styled_text([run("● ON AIR  ", bad), run("The Request Line", accent)], wraps: false)
     ui.spacer()
-    ui.label("Caller {app.show.current + 1} of {caller_count}   ")
-    ui.label("{app.show.listeners().with_commas()} listeners", style: strong)
+    ui.label("Caller {desk.turn + 1} of {caller_count}   ")
+    ui.label("{desk.listeners.with_commas()} listeners", style: strong)
   })
 }
 
-fn key_line(app: App) -> List<Run> {
-  if not app.notice.is_empty() { return [run(app.notice, accent)] }
-  match app.mode {
+fn footer(desk: Desk) {
+  ui.row(padding: (1, 0), () => ui.styled_text(key_line(desk), width: :fill))
+}
+
+fn key_line(desk: Desk) -> List<Run> {
+  if not desk.notice.is_empty() { return [run(desk.notice, accent)] }
+  match desk.mode {
     :help => keys([("Enter", "go to the phones"), ("q", "quit")])
     :tally => keys([("q", "sign off")])
     :searching => keys([("Enter", "keep the search"), ("Esc", "drop it")])
-    :offering(offer) => [run(offer_text(app, offer), accent), run(" y/n", key_cap)]
-    _ if app.show.call().status != :waiting =>
+    :offering(offer) => [run(offer_text(desk, offer), accent), run(" y/n", key_cap)]
+    _ if desk.status != :waiting =>
       keys([("n", "next"), ("Enter", "open"), ("Esc", "back"), ("q", "quit")])
     else => keys([
       ("1-6", "detail"),
@@ -57,25 +63,24 @@ fn key_line(app: App) -> List<Run> {
   }
 }
 
-fn offer_text(app: App, offer: Offer) -> Text {
-  library = app.show.library
-  call = app.show.call()
+fn offer_text(desk: Desk, offer: Offer) -> Text {
+  library = desk.library
   match offer {
     :move(:ask(slot)) => {
-      warning = if call.goodwill <= question_cost {
+      warning = if desk.goodwill <= question_cost {
         " That's the last: they'll hang up."
       } else {
         ""
       }
 
-      "Ask “{question(call.request.details[slot].topic())}” for {question_cost} ♥?{warning}"
+      "Ask “{question(desk.topics[slot])}” for {question_cost} ♥?{warning}"
     }
     :move(:play(id)) => {
       recording = library.recordings[id]
       artist = library.artists[recording.artist]
       "Play {recording.title} by {artist.name}? If wrong, {wrong_record_cost} ♥."
     }
-    :move(:let_go) => "Give up on {app.caller().title}, and lose {listeners_lost} listeners?"
+    :move(:let_go) => "Give up on {desk.caller.title}, and lose {listeners_lost} listeners?"
     :quit => "Leave the show?"
   }
 }
