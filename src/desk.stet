@@ -2,7 +2,7 @@
 // request, so the screen can't give away anything that isn't here.
 import ./app { App, Mode }
 import ./browser { Browser }
-import ./calls { Status }
+import ./calls { Slot, Status }
 import ./details { Detail, Topic }
 import ./dialogue { Caller, explanation, speech }
 import ./library { Library, RecordingId }
@@ -31,6 +31,17 @@ pub data Desk {
 }
 
 pub fn Desk.new(app: App) -> Desk {
+  // The notes are the caller's details, in order, as far as they've been heard.
+  spec on_air = app.show.call()
+  claim result.notes.size == on_air.request.details.size
+  claim every slot: Slot {
+    if on_air.has_heard(slot) or on_air.status != :waiting {
+      result.notes[slot] == on_air.request.details[slot]
+    } else {
+      result.notes[slot] is none
+    }
+  }
+
   library = app.show.library
   call = app.show.call()
   ending: Ending? = if call.status == :waiting {

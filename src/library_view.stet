@@ -3,6 +3,7 @@ import extra/term_ui as ui
 import extra/tui { Run, Style }
 import ./browser { Browser, Page, Row, Shelf }
 import ./desk { Desk }
+import ./details { fits }
 import ./entries { Entry }
 import ./library { Library }
 import ./palette { accent, bad, good, key_cap, muted, run }
@@ -145,6 +146,23 @@ fn columns(page: Page, marks: [Run], relation: Str, name: Run, years: Run, summa
 
 // One mark for each of the caller's details. A detail that hasn't been heard gets no verdict.
 fn marks(desk: Desk, entry: Entry) -> List<Run> {
+  claim result.size == desk.notes.size
+  claim every slot, note in desk.notes {
+    if note is none { result[slot].text == " " }
+  }
+
+  claim every slot, note in desk.notes {
+    if note is some(detail) and entry is :recording(id) {
+      result[slot].text == if fits(desk.library.recordings[id], detail) { "✓" } else { "✗" }
+    }
+  }
+
+  claim every slot, note in desk.notes {
+    if note is some(detail) and entry.agrees_with(desk.library.value, detail) returns agrees {
+      (result[slot].text == "✓") == (agrees == true)
+    }
+  }
+
   desk.notes.map(note => {
     detail = note else return run(" ")
     match entry.agrees_with(desk.library.value, detail) {

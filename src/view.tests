@@ -1,6 +1,7 @@
 // A Session runs the view with no terminal.
 import random
 import ./details { fits }
+import ./entries { Link }
 import ./library { RecordingId }
 
 const down = "\x1b[B"
@@ -82,6 +83,32 @@ test "a question is asked only after y, and costs one heart" {
 test "the marks say nothing about details that haven't been heard" {
   var player = Player(1)
   for line in player.types("").lines() { expect line.count("✓") + line.count("✗") <= 3 }
+}
+
+test "each row on the screen has its own recording's marks, in the order of the notes" (seed: u64) {
+  set_time_limit(120s)
+  var player = Player(seed)
+  library = player.app.show.library
+  details = copy player.app.show.call().request.details
+  for (keys, heard) in [("1", "123"), ("5y", "1235"), ("4y6y", "123456")] {
+    lines = player.types(keys)
+      .lines()
+      .filter(line => line.contains("✓") or line.contains("✗"))
+      .map(line => "{line}")
+    expect lines.size >= 5
+    rows = player.app.browser.rows(library.value)
+    for at, line in lines {
+      :link(Link { entry: :recording(id), .. }) = rows[at] else panic("it isn't a recording")
+      recording = library.recordings[id]
+      var marks = ""
+      for slot, detail in details {
+        verdict = if fits(recording, detail) { "✓" } else { "✗" }
+        marks.add(if heard.contains("{slot + 1}") { verdict } else { " " })
+      }
+
+      expect line.starts_with("│ {marks} {recording.title.first_bytes(20)}")
+    }
+  }
 }
 
 test "a wrong record costs two hearts, once" {
