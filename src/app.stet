@@ -24,6 +24,9 @@ pub type App {
   // No move is offered once the call is over.
   claim if @mode is :offering(:move(_)) { @show.call().status == :waiting }
 
+  // The caller only ever answers a question that's been paid for.
+  claim if @latest is some(:ask(slot)) { @show.call().has_heard(slot) }
+
   // The tally waits for every caller.
   claim if @mode == :tally {
     every call in @show.calls { call.status != :waiting }
@@ -151,6 +154,8 @@ fn App.offer_to_play(edit self) {
 }
 
 fn App.accept(edit self, offer: Offer) {
+  proved require @mode == :offering(offer)
+
   :move(move) = offer else {
     @mode = :quitting
     return

@@ -1,12 +1,13 @@
 // What the host can see from the desk. A call is drawn from this alone, and not from the caller's
 // request, so the screen can't give away anything that isn't here.
+import extra/tui { Key }
 import ./app { App, Mode }
 import ./browser { Browser }
-import ./calls { Slot, Status }
+import ./calls { Call, Slot, Status }
 import ./details { Detail, Topic }
 import ./dialogue { Caller, explanation, speech }
 import ./library { Library, RecordingId }
-import ./shows { Move }
+import ./shows { Move, caller_count }
 
 // What comes out once a call is over.
 pub data Ending { listeners: Int, explanation: Text, wrong_detail: Detail }
@@ -44,6 +45,7 @@ pub fn Desk.new(app: App) -> Desk {
 
   library = app.show.library
   call = app.show.call()
+  notes = call.notes()
   ending: Ending? = if call.status == :waiting {
     none
   } else {
@@ -66,9 +68,99 @@ pub fn Desk.new(app: App) -> Desk {
     goodwill: call.goodwill,
     wrong_records: call.wrong_records,
     latest: app.latest,
-    speech: speech(library.value, app.caller(), call, app.latest),
+    speech: speech(library.value, app.caller(), notes, call.status, app.latest),
     topics: call.request.details.map(detail => detail.topic()),
-    notes: call.notes(),
+    notes,
     ending,
   }
+}
+
+// The two calls have had the same questions and wrong records, with the same result.
+spec fn went_alike(one: Call, other: Call) -> Bool {
+  one.asked == other.asked
+    and one.wrong_records == other.wrong_records
+    and one.status == other.status
+}
+
+// Two games with a caller on the line, in which the player has done and heard the same. They may
+// differ in the answer, in the unheard details, in which detail is wrong and why, and in all that
+// the other callers want.
+spec fn differ_only_in_secrets(one: App, other: App) -> Bool {
+  call = one.show.calls[one.show.current]
+  twin = other.show.calls[other.show.current]
+  identical(one.show.library, other.show.library)
+    and one.show.current == other.show.current
+    and one.callers == other.callers
+    and identical(one.browser, other.browser)
+    and one.mode == other.mode
+    and one.latest == other.latest
+    and one.notice == other.notice
+    and call.status == :waiting
+    and (every at in 0..caller_count { went_alike(one.show.calls[at], other.show.calls[at]) })
+    and every slot: Slot {
+      if call.has_heard(slot) {
+        call.request.details[slot] == twin.request.details[slot]
+      } else {
+        call.request.details[slot].topic() == twin.request.details[slot].topic()
+      }
+    }
+}
+
+// While a caller is on the line, nothing on the desk depends on a secret.
+pub fn desk_keeps_secrets(one: App, other: App) -> Bool {
+  proved require differ_only_in_secrets(one, other)
+  claim result
+
+  desk = Desk(one)
+  twin = Desk(other)
+  prove desk.notes == twin.notes
+  prove desk.topics == twin.topics
+  prove every at in 0..caller_count {
+    one.show.calls[at].listeners() == other.show.calls[at].listeners()
+  }
+
+  prove desk.listeners == twin.listeners
+  prove desk.speech == twin.speech
+  desk == twin
+}
+
+// Nor can a secret be coaxed out for free: a key that makes no move does the same in both games.
+pub fn keys_keep_secrets(edit one: App, edit other: App, key: Key) -> ProofOnly<Bool> {
+  proved require differ_only_in_secrets(one, other)
+  proved require not (one.mode is :offering(:move(_)) and key == :char('y'))
+  claim result
+
+  spec mode = one.mode
+  is_handled_alike = one.press(key) == other.press(key)
+  prove is_handled_alike
+  prove one.latest == other.latest
+  prove one.mode == other.mode
+  prove one.notice == other.notice by {
+    cases mode
+    cases key == :char('p')
+  }
+
+  prove identical(one.browser, other.browser) by {
+    cases mode
+    cases key
+  }
+
+  proof_only(is_handled_alike and differ_only_in_secrets(one, other))
+}
+
+// A move that leaves the caller on the line tells only what it paid for: the one detail, or that
+// the record was wrong.
+pub fn moves_keep_secrets(edit one: App, edit other: App, move: Move) -> ProofOnly<Bool> {
+  proved require differ_only_in_secrets(one, other) and one.mode == :offering(:move(move))
+  proved require match move {
+    :ask(slot) => one.show.call().request.details[slot] == other.show.call().request.details[slot]
+    :play(id) => id != one.show.call().request.answer and id != other.show.call().request.answer
+    :let_go => true
+  }
+
+  claim result
+
+  _ = one.press(:char('y'))
+  _ = other.press(:char('y'))
+  proof_only(one.show.call().status != :waiting or differ_only_in_secrets(one, other))
 }

@@ -1,7 +1,7 @@
 // Who rings in, and what's said on the air. A true detail and a wrong one are worded alike, so
 // that a caller's manner never gives the mistake away.
 import random
-import ./calls { Call }
+import ./calls { Slot, Status }
 import ./details { Detail, Topic }
 import ./library { Library, Pace, RecordingId, Sound }
 import ./requests { Request, opening_count }
@@ -115,21 +115,30 @@ fn memory(library: Library, caller: Caller, detail: Detail) -> Text {
   phrasings[Int(caller) % phrasings.size]
 }
 
+fn heard(notes: [Detail?], slot: Slot) -> Detail {
+  notes[slot] else panic("whatever a caller has said is in the notes")
+}
+
 // What was said after the player's latest move, or at the start of the call if there's been none.
-pub fn speech(library: Library, caller: Caller, call: Call, latest: Move?) -> Text {
-  details = call.request.details
+pub fn speech(
+  library: Library,
+  caller: Caller,
+  notes: [Detail?],
+  status: Status,
+  latest: Move?,
+) -> Text {
   words: Text = match latest {
     none => {
-      memories = details[..opening_count].map(detail => memory(library, caller, detail))
+      memories = List.filled_by(opening_count, slot => memory(library, caller, heard(notes, slot)))
       "{greeting(caller)} {memories.join(" ")}"
     }
-    some(:ask(slot)) => memory(library, caller, details[slot])
-    some(:play(_)) if call.status == :delighted => thanks(caller)
+    some(:ask(slot)) => memory(library, caller, heard(notes, slot))
+    some(:play(_)) if status == :delighted => thanks(caller)
     some(:play(id)) => "No, no. That's not the one, not {id.title} by {id.artist.name}."
     some(:let_go) => "Oh. Well, thanks for trying."
   }
 
-  if call.status == :hung_up { "“{words} Oh, never mind.” Click." } else { "“{words}”" }
+  if status == :hung_up { "“{words} Oh, never mind.” Click." } else { "“{words}”" }
 }
 
 pub fn sung_line(library: Library, id: RecordingId) -> Text { "♪ {lyric(id.subject)} ♪" }

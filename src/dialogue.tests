@@ -1,28 +1,32 @@
+import ./calls { Call }
 import ./fixtures { beacon, beacon_cover, boxcar, cover_request, jalopy, small_library }
 import ./mistakes { Mistake }
 
+fn said(caller: Caller, call: Call, latest: Move?) -> Text {
+  speech(small_library(), caller, call.notes(), call.status, latest)
+}
+
 test "a caller opens with three details" {
-  expect speech(small_library(), :dennis, Call(cover_request()), none) == """
+  expect said(:dennis, Call(cover_request()), none) == """
     “Quiet night in the lobby. I'm after that song about a lighthouse. A woman sings it. It came out the summer I got married, so 1965.”
     """
 }
 
 test "a caller answers a question, turns down a wrong record and thanks you for the right one" {
-  library = small_library()
   var call = Call(cover_request())
   call.ask(3)
-  expect speech(library, :joyce, call, :ask(3)) == "“It's a soul number.”"
+  expect said(:joyce, call, :ask(3)) == "“It's a soul number.”"
   call.play(beacon)
-  expect speech(library, :joyce, call, :play(beacon)).contains("not Beacon Blues by The Tin Herons")
+  expect said(:joyce, call, :play(beacon)).contains("not Beacon Blues by The Tin Herons")
   call.play(beacon_cover)
-  expect speech(library, :joyce, call, :play(beacon_cover)) == "“I find in your favor.”"
+  expect said(:joyce, call, :play(beacon_cover)) == "“I find in your favor.”"
 }
 
 test "a caller who runs out of goodwill is heard to hang up" {
   var call = Call(cover_request())
   for id in [beacon, boxcar, jalopy] { call.play(id) }
 
-  expect speech(small_library(), :sid, call, :play(jalopy)).ends_with("Click.")
+  expect said(:sid, call, :play(jalopy)).ends_with("Click.")
 }
 
 test "the explanation names the record, the wrong detail and its link" {

@@ -15,10 +15,11 @@ fn transcript(app: App) -> Text {
   var parts = List<Text>()
   for turn, call in app.show.calls {
     caller = app.callers[turn]
-    var part = "{caller.title}, {caller.job}: {speech(library, caller, call, none)}\n"
+    notes = call.request.details.map(detail => some(detail))
+    var part = "{caller.title}, {caller.job}: {speech(library, caller, notes, :waiting, none)}\n"
     for slot in 3..6 {
       asked = question(call.request.details[slot].topic())
-      part.add("{asked} {speech(library, caller, call, :ask(slot))}\n")
+      part.add("{asked} {speech(library, caller, notes, :waiting, :ask(slot))}\n")
     }
 
     parts.push("{part}{explanation(library, caller, call.request)}\n")

@@ -12,6 +12,21 @@ import ./palette { accent, bad, key_cap, muted, run, strong }
 import ./shows { caller_count }
 
 pub fn draw(edit app: App) {
+  // Of these, only the tally is given more than the desk, and it waits until every call is over.
+  claim never uses ui.View except [
+    ui.intercept_keys,
+    ui.quit,
+    header,
+    help_card,
+    tally_card,
+    call_panel,
+    library_panel,
+    footer,
+  ]
+  claim before tally_card(shown) {
+    every call in shown.show.calls { call.status != :waiting }
+  }
+
   ui.intercept_keys(event => event is :key(key, :plain) and app.press(key))
   if app.mode == :quitting { return ui.quit() }
 
