@@ -54,8 +54,10 @@ spec fn offers(app: App, key: Key, move: Move) -> Bool {
 pub fn App.new(seed: u64) -> App uses nothing {
   claim result.show.seed == seed and result.show.current == 0
 
-  App { show: Show(seed), callers: cast(seed), browser: Browser() }
+  App.of(Show(seed))
 }
+
+pub fn App.of(take show: Show) -> App { App { callers: cast(show.seed), show, browser: Browser() } }
 
 pub fn App.caller(self) -> Caller { @callers[@show.current] }
 

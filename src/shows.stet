@@ -77,16 +77,24 @@ pub fn Show.new(seed: u64) -> Show uses nothing {
   loop {
     library = invent_library(edit rng)
     if line_up_callers(library, edit rng) is some(calls) {
-      return Show { seed, library: Frozen.of(library), calls }
+      return Show.of(seed, Frozen.of(library), calls)
     }
   }
 }
 
+pub fn Show.of(seed: u64, take library: Frozen<Library>, take calls: List<Call>) -> Show {
+  proved require are_ready(library.value, calls)
+
+  Show { seed, library, calls }
+}
+
+spec fn are_ready(library: Library, calls: [Call]) -> Bool {
+  calls.size == caller_count
+    and every call in calls { is_fair(library, call.request) and call.is_untouched() }
+}
+
 fn line_up_callers(library: Library, edit rng: Rng) -> List<Call>? {
-  claim if result is some(calls) {
-    calls.size == caller_count
-      and every call in calls { is_fair(library, call.request) and call.is_untouched() }
-  }
+  claim if result is some(calls) { are_ready(library, calls) }
 
   // The first caller teaches the game with a cover. Every kind of mistake follows.
   var later = Mixup.all[..] + [Mixup.other_version, Mixup.former_band]

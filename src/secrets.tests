@@ -1,0 +1,115 @@
+// Plays a show beside a twin, whose callers open with the same words but want other records. The
+// two screens have to match, colors and all, for as long as a caller is on the line.
+import random
+import extra/term_ui as ui
+import extra/tui { Run }
+import ./app { App }
+import ./calls { Call }
+import ./details { fact, misses }
+import ./library { Library, RecordingId }
+import ./mistakes { Mixup, possible_mistakes }
+import ./requests { Request }
+import ./shows { Show, caller_count }
+import ./view
+
+// The other fair requests that have the same opening and the same questions to ask.
+fn rivals(library: Library, request: Request) -> List<Request> {
+  opening = request.details[..3]
+  var found = List<Request>()
+  for answer: RecordingId, recording in library.recordings {
+    if answer == request.answer or misses(recording, opening) > 1 { continue }
+    for mistake in Mixup.all.flat_map(mixup => possible_mistakes(library, answer, mixup)) {
+      details = request.details.map(detail => {
+        if detail.topic() == mistake.detail.topic() {
+          mistake.detail
+        } else {
+          fact(recording, detail.topic())
+        }
+      })
+
+      if details[..3] == opening
+          and details.has(mistake.detail)
+          and library.recordings.count(other => misses(other, details) <= 1) == 1 {
+        found.push(Request { answer, details, mistake })
+      }
+    }
+  }
+
+  found
+}
+
+// Gives each caller the rival that shares most details, so that some questions have the same reply.
+fn twin_of(show: Show) -> Show {
+  calls = show.calls.map(call => {
+    others = rivals(show.library.value, call.request)
+    closest =
+      others.max_by(rival => rival.details.count(detail => call.request.details.has(detail)))
+    Call(closest else call.request)
+  })
+
+  Show.of(show.seed, show.library, calls)
+}
+
+type Game { app: App, session: ui.Session }
+
+fn Game.new(show: Show) -> Game {
+  Game { app: App.of(show), session: ui.Session.new((80, 24)) }
+}
+
+fn Game.types(edit self, keys: Str) -> List<List<Run>> {
+  @session.send_keys(keys)
+  @session.render((edit provider) => with ui.View = edit provider { view.draw(edit @app) }).runs()
+}
+
+// Whether y would end either call, or buy a detail in which they differ.
+fn would_tell(app: App, twin: App) -> Bool {
+  :offering(:move(move)) = app.mode else return false
+  call = app.show.call()
+  other = twin.show.call().request
+  match move {
+    :ask(slot) => call.goodwill <= 1 or call.request.details[slot] != other.details[slot]
+    :play(id) => call.goodwill <= 2 or id == call.request.answer or id == other.answer
+    :let_go => true
+  }
+}
+
+// Things to type, with a space between them. A move that one offers is accepted if it won't tell.
+const actions = "1 2 3 4 5 6 p g qn f\r c /e\r ?\r \t \r \x1b \x1b[B"
+
+// Returns how many of the callers had a twin to be compared with.
+fn compare_screens(seed: u64) -> Int {
+  show = Show(seed)
+  var game = Game(show), twin = Game(twin_of(show)), rng = random.new(seed), compared = 0
+  expect game.types("") == twin.types("")
+
+  var lead_in = "\r"
+  for turn in 0..caller_count {
+    if show.calls[turn].request != twin.app.show.calls[turn].request {
+      expect game.types(lead_in) == twin.types(lead_in)
+      lead_in.clear()
+
+      // Filtering by each pair of the opening details brings both answers into view.
+      for keys in ["12", "23", "12", "c1"][..] + rng.sample(actions.split(' ').list(), 6) {
+        expect game.types(keys) == twin.types(keys)
+        if game.app.mode is :offering(_) {
+          reply = if would_tell(game.app, twin.app) { "n" } else { "y" }
+          expect game.types(reply) == twin.types(reply)
+        }
+      }
+
+      expect game.app.show.current == turn and game.app.show.call().status == :waiting
+      compared += 1
+    }
+
+    lead_in.add("gyn")
+  }
+
+  compared
+}
+
+test "the screen doesn't tell a caller from their twin" (seed: u64) {
+  set_time_limit(240s)
+  _ = compare_screens(seed)
+}
+
+test "there are twins to compare" { expect compare_screens(1) == 4 }
