@@ -10,9 +10,18 @@ const earliest_year = 1960
 data FreeSinger { person: PersonId, from_year: Int }
 
 type Scene { library: Library, rng: Rng, names: Names, free_singers: List<FreeSinger> = [] }
+  claim every artist in @library.artists { all_span_years(artist.lineup) }
+
+// Each stint ends in a later year than it began, which leaves room to date its albums.
+pub spec fn all_span_years(lineup: [Stint]) -> Bool {
+  every stint in lineup { stint.first_year < stint.last_year }
+}
 
 // Returns a library of people and artists, who haven't recorded anything yet.
 pub fn invent(take rng: Rng) -> Library {
+  claim result.recordings.is_empty()
+  claim every artist in result.artists { all_span_years(artist.lineup) }
+
   names = Names(edit rng)
   var scene = Scene { library: Library {}, rng, names }
   for band in 0..band_count { scene.form_band(earliest_year + band * 3 / 4) }
@@ -61,6 +70,8 @@ fn Scene.go_solo(edit self, singer: FreeSinger) {
 }
 
 fn Scene.add_artist(edit self, take name: Text, take lineup: List<Stint>) {
+  proved require all_span_years(lineup)
+
   genre = pick(edit @rng, Genre.all)
   town = pick(edit @rng, Town.all)
   @library.artists.push(Artist { name, genre, town, lineup })

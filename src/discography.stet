@@ -14,8 +14,16 @@ const cover_percent = 35
 data Booking { artist: ArtistId, year: Int, singer: PersonId? }
 
 type Studio { library: Library, rng: Rng, titles: Titles, subjects: List<Subject> = [] }
+  claim @library.is_consistent()
+
+spec fn has_its_singer(library: Library, booking: Booking) -> Bool {
+  singer = booking.singer else return true
+  library.was_singer_of(booking.artist, singer, booking.year)
+}
 
 pub fn invent_library(edit rng: Rng) -> Library {
+  claim result.is_consistent()
+
   library = careers.invent(random.new(rng.next()))
   bookings = book_albums(library, edit rng)
   var studio = Studio { library, titles: Titles(edit rng), rng: random.new(rng.next()) }
@@ -26,6 +34,9 @@ pub fn invent_library(edit rng: Rng) -> Library {
 
 // The albums are in order of year, so that a cover or a reissue can draw on what came before it.
 fn book_albums(library: Library, edit rng: Rng) -> List<Booking> {
+  proved require every artist in library.artists { careers.all_span_years(artist.lineup) }
+  claim every booking in result { has_its_singer(library, booking) }
+
   var bookings = List<Booking>()
   for id: ArtistId, artist in library.artists {
     singers = artist.singers()
@@ -45,6 +56,9 @@ fn book_albums(library: Library, edit rng: Rng) -> List<Booking> {
 }
 
 fn Studio.release(edit self, booking: Booking) {
+  proved require has_its_singer(@library, booking)
+  claim @library.artists == old @library.artists
+
   is_compilation = booking.singer is none
   title = if is_compilation {
     compilation_title(booking.artist.name, edit @rng)
@@ -71,6 +85,12 @@ fn Studio.release(edit self, booking: Booking) {
 }
 
 fn Studio.record(edit self, album: AlbumId, singer: PersonId) {
+  proved require @library.albums.get(Int(album)) is some(booked)
+    and @library.was_singer_of(booked.artist, singer, booked.year)
+  claim @library.artists == old @library.artists
+  claim @library.albums.get(Int(album)) is some(booked)
+    and @library.was_singer_of(booked.artist, singer, booked.year)
+
   id = RecordingId(@library.recordings.size)
   covered = if @rng.below(100) < cover_percent { @song_to_cover(album) } else { none }
   subject = if covered is some(original) { original.subject } else { @next_subject() }
@@ -98,6 +118,13 @@ fn Studio.record(edit self, album: AlbumId, singer: PersonId) {
 
 // Picks a song from an earlier year that this artist hasn't recorded, if there is one.
 fn Studio.song_to_cover(edit self, album: AlbumId) -> RecordingId? {
+  claim identical(@library, old @library)
+  claim if result is some(id) {
+    @library.recordings.get(Int(id)) is some(song)
+      and song.original == id
+      and song.year < @library.albums[album].year
+  }
+
   known = @library.recordings_where(other => other.artist == album.artist).map(id => id.original)
   earlier =
     @library.recordings_where(other => other.year < album.year and not known.has(other.original))

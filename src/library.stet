@@ -69,6 +69,37 @@ pub data Library {
   recordings: List<Recording> = [],
 }
 
+// No recording contradicts a lineup, its original, or the entries whose facts its card repeats.
+pub spec fn Library.is_consistent(self) -> Bool {
+  every id: RecordingId, recording in @recordings {
+    @was_singer_of(recording.artist, recording.singer, recording.year)
+      and @follows_original(id, recording)
+      and @bears_out(recording)
+  }
+}
+
+pub spec fn Library.was_singer_of(self, id: ArtistId, person: PersonId, year: Int) -> Bool {
+  artist = @artists.get(Int(id)) else return false
+  any stint in artist.lineup {
+    stint.person == person and stint.role == :vocals and stint.first_year <= year <= stint.last_year
+  }
+}
+
+spec fn Library.follows_original(self, id: RecordingId, recording: Recording) -> Bool {
+  original = @recordings.get(Int(recording.original)) else return false
+  original.original == recording.original
+    and (recording.original == id or original.year < recording.year)
+}
+
+spec fn Library.bears_out(self, card: Recording) -> Bool {
+  album = @albums.get(Int(card.album)) else return false
+  artist = @artists.get(Int(card.artist)) else return false
+  singer = @people.get(Int(card.singer)) else return false
+  (card.artist, card.year, card.sleeve) == (album.artist, album.year, album.sleeve)
+    and (card.town, card.genre) == (artist.town, artist.genre)
+    and card.voice == singer.voice
+}
+
 pub fn Artist.is_solo(self) -> Bool { @lineup.size == 1 }
 
 // The artist's lead singers, earliest first.

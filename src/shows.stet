@@ -21,6 +21,7 @@ pub type Show {
   pub readonly current: Size = 0,
 }
   claim @calls.size == caller_count and @current < caller_count
+  claim @library.value.is_consistent()
 
   // Every request has one answer, and a mistake that comes from a link.
   claim every call in @calls { is_fair(@library.value, call.request) }
@@ -83,7 +84,7 @@ pub fn Show.new(seed: u64) -> Show uses nothing {
 }
 
 pub fn Show.of(seed: u64, take library: Frozen<Library>, take calls: List<Call>) -> Show {
-  proved require are_ready(library.value, calls)
+  proved require library.value.is_consistent() and are_ready(library.value, calls)
 
   Show { seed, library, calls }
 }
