@@ -1,6 +1,8 @@
 import ./calls { Call }
+import ./details { fact }
 import ./fixtures { beacon, beacon_cover, boxcar, cover_request, jalopy, small_library }
 import ./mistakes { Mistake }
+import ./shows { Show }
 
 fn said(caller: Caller, call: Call, latest: Move?) -> Text {
   speech(small_library(), caller, call.notes(), call.status, latest)
@@ -45,4 +47,30 @@ test "nobody rings twice in one show" (seed: u64) { expect Set.of(cast(seed)).si
 test "a solo act isn't worded like its singer" {
   expect memory(small_library(), :sid, :artist(fixtures.ada_solo))
     == "It's a solo record by Ada Finch."
+}
+
+// The word that a player would go by, whether in the caller's memory or in the note of it.
+fn key_word(library: Library, detail: Detail) -> Text {
+  match detail {
+    :subject(subject) => subject.phrase
+    :year(year) => "{year}"
+    :artist(artist) => artist.name
+    :singer(singer) => singer.name
+    :voice(voice) => " {voice.name}"
+    :genre(genre) => genre.name
+    :town(town) => town.title
+    :sleeve(sleeve) => sleeve.name
+    :pace(pace) => pace.name
+    :sound(sound) => sound.name
+  }
+}
+
+test "however a caller words a detail, it says what the note says" {
+  library = Show(1).library
+  details = library.recordings.flat_map(recording => Topic.all.map(topic => fact(recording, topic)))
+  for detail in Set.of(details) {
+    word = key_word(library.value, detail)
+    expect detail.note(library.value).contains(word)
+    for caller in Caller.all { expect memory(library.value, caller, detail).contains(word) }
+  }
 }

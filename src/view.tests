@@ -133,6 +133,16 @@ test "the right record wins listeners and explains the mistake, and n takes the 
     and next.contains("♥♥♥♥♥")
 }
 
+test "however a call ends, it shows the answer and all six details, and crosses the wrong one" {
+  var player = Player(1)
+  right_record = "123\r" + down.repeat(3) + "py"
+  three_wrong_records = ("py" + down).repeat(3)
+  (call, _) = player.types(each(right_record, three_wrong_records, "gy")).cut_text("╰")
+  expect call.contains("It was Canary Blues by The Wooden Postmen") and not call.contains(" ask ")
+  expect call.count("] ") == 6 and call.count("✗") == 1 and call.contains("from 1970 ✗")
+  expect player.app.browser.here.page == :entry(:recording(player.answer()))
+}
+
 test "turning on every detail but the wrong one leaves the answer alone" (seed: u64) {
   var player = Player(seed)
   _ = player.types("4y5y6y")
@@ -146,8 +156,9 @@ test "turning on every detail but the wrong one leaves the answer alone" (seed: 
   expect player.types("py").contains("+400 listeners")
 }
 
-test "q asks before it quits" {
+test "q asks before it quits, in the library or in the help" {
   var player = Player(1)
+  _ = player.types(each("", "?"))
   expect player.types("q").contains("Leave the show?")
   _ = player.types("n")
   expect not player.session.has_quit()
