@@ -19,6 +19,12 @@
 6. **The same seed gives the same show,** whatever I press and whenever I play.
 7. **The library never contradicts itself.** Nobody sings for a band that they weren't in, and no
    cover is older than its original.
+8. **I can trust the marks and the filters.** A ✓ means that the recording fits that detail, and
+   the filters leave exactly the recordings that fit.
+9. **`y` does what was offered,** and nothing else. Callers come one at a time, none is skipped, and
+   a call that's over stays as it ended.
+10. **Nothing spoils the puzzle.** While a caller is on the line, the screen gives away neither the
+    answer, nor a detail that I haven't heard, nor which detail is wrong.
 
 ## Other rules
 - A caller always begins with the song's subject, and no two callers in a show want the same subject.
@@ -26,8 +32,11 @@
   kind of mistake then turns up at least once, most often in the opening.
 - Between 4 and 30 recordings fit all but at most one of a caller's opening details.
 - A caller is never wrong about the tempo or the act's town.
+- A singer's former band is never a solo act.
 - A recording's year and sleeve are those of its first album, even if it was reissued.
 - "By Ada Finch" means her solo act. "Ada Finch sings" also fits what she sang with a band.
+- The topic of an unheard detail is no secret, since the notes show the question that would ask it.
+- A key that's held with Ctrl or Alt neither accepts an offer nor cancels it. Ctrl-C always quits.
 - A question can use up the last of the goodwill, and the offer warns of that.
 - When a call ends, however it ends, the answer, the mistake and all six details are shown.
 - Filters apply to recordings. The other shelves list the artists, albums and singers of those that

@@ -34,14 +34,33 @@ For a first call, try seed 1. Press Enter, and then `1`, `2` and `3`. One record
 everything, but it's a cover. Press Enter, move down to its Original, and press `p` and `y`.
 
 ## What's proved
-- No key but a `y` to an offer changes any call, so browsing is free.
-- A caller's goodwill goes only on questions and wrong records, and none is paid for twice. Questions
-  alone never make a caller hang up.
-- While the caller is on the line, the right record raises the tally. No other move ever does.
-- Every mistake comes from something that the library's data links to the right recording. That the
-  screen offers a way there is only tested.
-- No move changes the library or a request, and making a show reads no clock, file or other input
-  but its seed.
+- **Keys.** No key but a `y` to an offer changes any call, so browsing is free. A number, `p` or `g`
+  offers its own move whenever that can be made, and `y` makes that move and no other. The offer's
+  words, and which recording `p` takes from the page, are only tested.
+- **Goodwill.** It goes only on questions and wrong records, and none is paid for twice. Questions
+  alone never make a caller hang up. Nothing changes a call that's over, not even giving up.
+- **Turns.** Callers come one at a time, with none skipped. Only `n` moves on, once a call is over,
+  and the closing tally waits for all eight.
+- **The tally** is exactly 1,000, plus 200 for each ♥ that a delighted caller had left, less 100 for
+  each caller lost. While a caller is on the line, the right record raises it. No other move does.
+- **Mistakes.** Each comes from another version of the song, a band that the singer had left, the
+  band's other singer, the track just before or after on the album, or a compilation that has it.
+  One or two links lead there from the right recording's page, and that entry gets a ✓ for the
+  wrong detail. The links' labels, and that Enter is what follows one, are only tested.
+- **Marks and filters** agree with the test that gives a request its one answer. A recording gets a ✓
+  for each heard detail that it fits and a ✗ for each that it doesn't. The shelf of recordings has
+  just those that fit every filter and the search. The other shelves and the counts are only tested.
+- **Secrets.** While a caller is on the line, the facts that the screen is drawn from don't depend
+  on the answer, an unheard detail, which detail is wrong or what later callers want. Nor does what
+  a free key does. A move that keeps the caller on the line tells only the detail that was asked
+  for, or that the record was wrong. The drawing itself is only tested, by playing a show beside a
+  twin whose callers want other records, and comparing the screens.
+- **The library.** Each recording's singer was singing for that act in that year, each cover is
+  later than its original, and a recording's facts agree with its album's, act's and singer's.
+- **Seeds.** No key changes the library, the callers or a request, and making a show reads no clock,
+  file or other input but its seed.
+
+The proofs don't rule out a panic, or say that anything finishes.
 
 ## What's checked as it runs
 Each request is tried against the whole library as it's made: its answer must miss exactly one
@@ -49,6 +68,9 @@ detail, and every other recording at least two. It's proved that no caller gets 
 passing that check. That the search for such requests finishes is only tested.
 
 ## What's only tested
-The library's consistency (lineups, dates, covers and unique names), the filters and links, the
-callers' words, the screens, which move a key offers, and the tally's exact sum. A simulated player
-who knows only what the screen says never plays a wrong record.
+- The rest of the library's consistency: unique names, careers that don't overlap, a cover's title
+  and subject, and each album's tracks.
+- How the callers are lined up, that their words match the notes, and the screens. A simulated
+  player who knows only what the screen says never plays a wrong record.
+- That a seed gives the same show from one version to the next. src/golden/seed_1.txt has seed 1's
+  callers and their answers, and five seeds' libraries and callers are pinned by a hash.
