@@ -34,13 +34,13 @@ For a first call, try seed 1. Press Enter, and then `1`, `2` and `3`. One record
 everything, but it's a cover. Press Enter, move down to its Original, and press `p` and `y`.
 
 ## What's proved
-- **Keys.** No key but a `y` to an offer changes any call, so browsing is free. A number, `p` or `g`
-  offers its own move whenever that can be made, and `y` makes that move and no other. The offer's
-  words, and which recording `p` takes from the page, are only tested.
+- **Keys.** No key but a `y` to an offer changes any call, so browsing is free. While you browse, a
+  number, `p` or `g` offers its own move if that can be made, and `y` makes that move and no other.
+  The offer's words, and which recording `p` takes from the page, are only tested.
 - **Goodwill.** It goes only on questions and wrong records, and none is paid for twice. Questions
   alone never make a caller hang up. Nothing changes a call that's over, not even giving up.
-- **Turns.** Callers come one at a time, with none skipped. Only `n` moves on, once a call is over,
-  and the closing tally waits for all eight.
+- **Turns.** Callers come one at a time, with none skipped. Only `n` brings on the next, once a call
+  is over, and the closing tally waits for all eight.
 - **The tally** is exactly 1,000, plus 200 for each ♥ that a delighted caller had left, less 100 for
   each caller lost. While a caller is on the line, the right record raises it. No other move does.
 - **Mistakes.** Each comes from another version of the song, a band that the singer had left, the
