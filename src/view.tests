@@ -273,6 +273,7 @@ test "whatever is pressed, the requests stay the same and only y costs anything"
 }
 
 test "long sessions of random keys reach the tally" {
+  set_time_limit(120s)
   for seed in 0..3 {
     var player = Player(u64(seed)), rng = random.new(seed), presses = 0
     while player.app.mode != :tally and presses < 20_000 {
