@@ -243,6 +243,21 @@ test "y with Ctrl or Alt neither accepts an offer nor cancels it" {
   expect player.types(each("\x19", "\x1by")) == offer
 }
 
+test "Shift-Tab and Shift-Down cancel an offer, as any other key does" {
+  var player = Player(1)
+  _ = player.types("g" + each("\x1b[Z", "\x1b[1;2B"))
+  expect player.types("y").contains("1,000 listeners")
+}
+
+test "once the mouse has selected another record, y doesn't play the one before" {
+  var player = Player(1)
+  expect player.types("p").contains("Play Alibi Serenade by ")
+  (click, wheel) = ("\x1b[<0;20;18M\x1b[<0;20;18m", "\x1b[<65;20;18M")
+  _ = player.types(each(click, wheel))
+  expect player.app.browser.here.selected > 0
+  expect player.types("y").contains("♥♥♥♥♥")
+}
+
 test "the offer of a question warns if it would use up the last of the goodwill" {
   var player = Player(1)
   expect not player.types("py4").contains("hang up")
