@@ -1,6 +1,6 @@
 // The state of the interface, and what each key does to it. Moving the selection is left to the
 // list that's on the screen.
-import extra/tui { Key }
+import extra/tui { Event, Key }
 import ./browser { Browser, Shelf }
 import ./calls { Slot }
 import ./dialogue { Caller, cast }
@@ -23,6 +23,11 @@ pub type App {
 }
   // No move is offered once the call is over.
   claim if @mode is :offering(:move(_)) { @show.call().status == :waiting }
+
+  // The record on offer is the one that p would take now, however the selection is moved.
+  claim if @mode is :offering(:move(:play(id))) {
+    @browser.recording_in_hand(@show.library.value) == id
+  }
 
   // The caller only ever answers a question that's been paid for.
   claim if @latest is some(:ask(slot)) { @show.call().has_heard(slot) }
@@ -65,6 +70,21 @@ pub fn App.select(edit self, row: Size) {
   claim identical(@show, old @show)
 
   @browser.select(row)
+}
+
+// Takes each key and paste as it comes from the terminal. Returns false to pass it on.
+pub fn App.handle(edit self, event: Event) -> Bool uses nothing {
+  // No offer outlasts the next thing that's typed, whatever is held with it.
+  claim if old @mode is :offering(_) { @mode is not :offering(_) }
+
+  // Anything but a plain key can at most cancel an offer, and is passed on, so Ctrl-C still quits.
+  claim if event is not :key(_, :plain) {
+    not result
+      and identical(self, App { ..old self, mode: @mode })
+      and @mode == if old @mode is :offering(_) { :browsing } else { old @mode }
+  }
+
+  event is :key(key, :plain) and @press(key)
 }
 
 // Returns false for a key that means nothing here.
@@ -125,6 +145,8 @@ pub fn App.press(edit self, key: Key) -> Bool uses nothing {
 }
 
 fn App.press_on_air(edit self, key: Key) -> Bool {
+  proved require @mode == :browsing
+
   is_waiting = @show.call().status == :waiting
   match key {
     :char(digit) if digit is '1'..='6' => @use_note(Int(digit) - Int('1'))
@@ -141,6 +163,8 @@ fn App.press_on_air(edit self, key: Key) -> Bool {
 
 // Filters by a detail that's been heard, or else offers to ask for it.
 fn App.use_note(edit self, slot: Slot) {
+  proved require @mode == :browsing
+
   match @show.call().notes()[slot] {
     some(detail) => @browser.toggle_filter(detail)
     none => @mode = :offering(:move(:ask(slot)))
@@ -187,6 +211,8 @@ fn App.move_on(edit self) {
 }
 
 fn App.press_browsing(edit self, key: Key) -> Bool {
+  proved require @mode == :browsing
+
   match key {
     :enter | :right => @browser.follow(@show.library.value)
     :escape | :left | :backspace => @browser.go_back()
@@ -201,6 +227,8 @@ fn App.press_browsing(edit self, key: Key) -> Bool {
 }
 
 fn App.press_searching(edit self, key: Key) -> Bool {
+  proved require @mode == :searching
+
   var search = @browser.here.search
   match key {
     :char(typed) => search.push_char(typed)

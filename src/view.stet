@@ -27,7 +27,7 @@ pub fn draw(edit app: App) {
     every call in shown.show.calls { call.status != :waiting }
   }
 
-  ui.intercept_keys(event => event is :key(key, :plain) and app.press(key))
+  ui.intercept_keys(event => app.handle(event))
   if app.mode == :quitting { return ui.quit() }
 
   desk = Desk(app)
