@@ -36,7 +36,9 @@
 - A recording's year and sleeve are those of its first album, even if it was reissued.
 - "By Ada Finch" means her solo act. "Ada Finch sings" also fits what she sang with a band.
 - The topic of an unheard detail is no secret, since the notes show the question that would ask it.
-- A key that's held with Ctrl or Alt neither accepts an offer nor cancels it. Ctrl-C always quits.
+- A paste, or a key that's held with Ctrl or Alt, cancels an offer and is otherwise ignored, even in a
+  search. Ctrl-C always quits, Ctrl-Z suspends and Ctrl-L redraws.
+- A click or the wheel selects a row, and moving the selection that way cancels an offer.
 - A question can use up the last of the goodwill, and the offer warns of that.
 - When a call ends, however it ends, the answer, the mistake and all six details are shown.
 - Filters apply to recordings. The other shelves list the artists, albums and singers of those that

@@ -36,6 +36,7 @@ everything, but it's a cover. Press Enter, move down to its Original, and press 
 ## What's proved
 - **Keys.** No key but a `y` to an offer changes any call, so browsing is free. While you browse, a
   number, `p` or `g` offers its own move if that can be made, and `y` makes that move and no other.
+  Any other key cancels the offer, and a record is never left on offer once you've selected another.
   The offer's words, and which recording `p` takes from the page, are only tested.
 - **Goodwill.** It goes only on questions and wrong records, and none is paid for twice. Questions
   alone never make a caller hang up. Nothing changes a call that's over, not even giving up.

@@ -69,6 +69,9 @@ pub fn App.caller(self) -> Caller { @callers[@show.current] }
 pub fn App.select(edit self, row: Size) {
   claim identical(@show, old @show)
 
+  // The mouse can move the selection while an offer stands.
+  if row == @browser.here.selected { return }
+  @cancel_offer()
   @browser.select(row)
 }
 
@@ -84,7 +87,13 @@ pub fn App.handle(edit self, event: Event) -> Bool uses nothing {
       and @mode == if old @mode is :offering(_) { :browsing } else { old @mode }
   }
 
-  event is :key(key, :plain) and @press(key)
+  if event is :key(key, :plain) { return @press(key) }
+  @cancel_offer()
+  false
+}
+
+fn App.cancel_offer(edit self) {
+  if @mode is :offering(_) { @mode = :browsing }
 }
 
 // Returns false for a key that means nothing here.

@@ -21,7 +21,7 @@ test "q quits, and the terminal is put back" {
 
 test "Ctrl-C isn't a success" {
   run_as_written()
-  Stdin.after(1s, "\x03")
+  Stdin.after(1s, each("", "\rg") + "\x03")  // It quits even while an offer stands.
   expect main() == 130
 }
 

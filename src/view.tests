@@ -1,5 +1,6 @@
 // A Session runs the view with no terminal.
 import random
+import extra/tui { Key, Mods }
 import ./details { fits }
 import ./entries { Link }
 import ./library { RecordingId }
@@ -237,10 +238,24 @@ test "each offer says what it is, and any key but y cancels it and does nothing 
   }
 }
 
-test "y with Ctrl or Alt neither accepts an offer nor cancels it" {
+test "y with Ctrl or Alt, or pasted, cancels an offer and doesn't accept it" {
   var player = Player(1)
-  offer = player.types("g")
-  expect player.types(each("\x19", "\x1by")) == offer
+  before = player.types("")
+  _ = player.types("g")
+  expect player.types(each("\x19", "\x1by", "\x1b[200~y\x1b[201~")) == before
+}
+
+test "a key with any modifier cancels an offer and does nothing else" {
+  var player = Player(1)
+  before = player.types(down)
+  keys: List<Key> = [:char('n'), :char('p'), :tab, :enter, :up, :down, :page_down, :end]
+  for mods in Mods.all.filter(mods => mods != :plain) {
+    for key in keys {
+      expect player.types("p").contains(" y/n")
+      player.session.send_event(:key(key, mods))
+      expect player.types("") == before
+    }
+  }
 }
 
 test "Shift-Tab and Shift-Down cancel an offer, as any other key does" {
