@@ -46,6 +46,13 @@ test "a filter is chosen in two steps, and c clears it" {
   expect player.types("c").contains("Filters: none")
 }
 
+test "choosing the value that's already on leaves the number of recordings beside it" {
+  var player = Player(1)
+  values = player.types("3f" + down + "\r/1970\r")
+  expect values.contains("Filters: from 1970") and values.contains(" 20 recordings")
+  expect player.types("\r").contains("Recordings (20)")
+}
+
 test "while a search is typed, letters aren't commands" {
   var player = Player(1)
   screen = player.types("/qfé")
