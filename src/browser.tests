@@ -129,3 +129,31 @@ test "every shelf and every count agrees with a plain search" (
 
   expect total == model_shelf(library, :recordings, others).size
 }
+
+// The filters are from different recordings, so often nothing passes them all.
+test "each row of a filter's page leaves what it says, and one takes just that filter off" (
+  seed: u64,
+  topics: [Topic; 3],
+) {
+  set_time_limit(120s)
+  var rng = random.new(seed), browser = Browser()
+  library = invent_library(edit rng)
+  for topic in topics {
+    browser.toggle_filter(fact(library.recordings[rng.below(library.recordings.size)], topic))
+  }
+
+  for filter in browser.filters {
+    var page = copy browser, can_come_off = false
+    page.open(:values(filter.topic()))
+    for at, row in page.rows(library) {
+      :value(_, count) = row else panic("this page has only values")
+      var chosen = copy page
+      chosen.select(at)
+      chosen.follow(library)
+      expect model_shelf(library, :recordings, chosen.filters).size == count
+      if chosen.filters == browser.filters.filter(other => other != filter) { can_come_off = true }
+    }
+
+    expect can_come_off
+  }
+}
