@@ -43,6 +43,8 @@
 - When a call ends, however it ends, the answer, the mistake and all six details are shown.
 - Filters apply to recordings. The other shelves list the artists, albums and singers of those that
   pass. Filters are cleared for each new caller.
+- Each row of a filter's page says how many recordings choosing it would leave. If that topic has a
+  filter on, the first row, such as "any year", takes it off.
 - `p` plays the selected recording, or if the selected row isn't one, the recording that's open.
 - A seed is any whole number from 0 to 2^64 - 1. The tally and the seed are printed on leaving, and
   nothing is saved.

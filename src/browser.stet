@@ -14,8 +14,9 @@ pub table Shelf | title: Str {
 // `topics` and `values` are the two steps of choosing a filter.
 pub type Page = shelf(Shelf) | entry(Entry) | topics | values(Topic)
 
-// A `value` has the number of recordings that choosing it would leave.
-pub type Row = link(Link) | topic(Topic) | value(Detail, Int)
+// `any_value` takes a topic's filter off. Like a `value`, it has the number of recordings that
+// choosing it would leave.
+pub type Row = link(Link) | topic(Topic) | value(Detail, Int) | any_value(Topic, Int)
 
 pub data Visit { page: Page, selected: Size = 0, search: Text = "" }
 
@@ -46,6 +47,7 @@ pub fn Row.name(self, library: Library) -> Text {
     :link(link) => link.entry.title(library)
     :topic(topic) => topic.name
     :value(detail, _) => detail.note(library)
+    :any_value(topic, _) => "any {topic.name}"
   }
 }
 
@@ -95,7 +97,8 @@ fn shelved(library: Library, shelf: Shelf, filters: [Detail]) -> List<Entry> {
   Set.of(found).keys().sorted_by(entry => entry.title(library))
 }
 
-// The values on a topic that some recording has, among those that pass the other filters.
+// The values on a topic that some recording has, among those that pass the other filters. If the
+// topic has a filter on, a row that takes it off comes first.
 fn values(library: Library, topic: Topic, filters: [Detail]) -> List<Row> {
   others = filters.filter(filter => filter.topic() != topic)
   var counts = Map<Detail, Int>()
@@ -103,7 +106,10 @@ fn values(library: Library, topic: Topic, filters: [Detail]) -> List<Row> {
     if misses(recording, others) == 0 { counts.increment(fact(recording, topic)) }
   }
 
-  counts.map((detail, count) => Row.value(detail, count)).sorted_by(row => row.name(library))
+  var rows = counts.map((detail, count) => Row.value(detail, count))
+  rows.sort_by(row => row.name(library))
+  if others.size < filters.size { rows.insert(0, :any_value(topic, counts.values().sum())) }
+  rows
 }
 
 pub fn Browser.selected_row(self, library: Library) -> Row? { @rows(library).get(@here.selected) }
@@ -131,7 +137,8 @@ pub fn Browser.follow(edit self, library: Library) {
   match row {
     :link(link) => @open(:entry(link.entry))
     :topic(topic) => @open(:values(topic))
-    :value(detail, _) => @toggle_filter(detail)
+    :value(detail, _) => @set_filter(detail)
+    :any_value(topic, _) => @drop_filter(topic)
   }
 }
 
@@ -154,9 +161,16 @@ pub fn Browser.toggle_filter(edit self, detail: Detail) {
     if other.topic() != detail.topic() { @filters.has(other) == (old @filters).has(other) }
   }
 
-  was_on = @filters.has(detail)
-  @filters.retain(filter => filter.topic() != detail.topic())
-  if not was_on { @filters.push(detail) }
+  if @filters.has(detail) { @drop_filter(detail.topic()) } else { @set_filter(detail) }
+}
+
+fn Browser.set_filter(edit self, detail: Detail) {
+  @drop_filter(detail.topic())
+  @filters.push(detail)
+}
+
+fn Browser.drop_filter(edit self, topic: Topic) {
+  @filters.retain(filter => filter.topic() != topic)
   @open_shelf(@shelf)
 }
 

@@ -120,8 +120,12 @@ test "every shelf and every count agrees with a plain search" (
 
   browser.open(:values(counted))
   others = browser.filters.filter(filter => filter.topic() != counted)
-  var total = 0
-  for row in browser.rows(library) {
+  var total = 0, rows = browser.rows(library)
+  if browser.filters.any(filter => filter.topic() == counted) {
+    expect rows.remove(0) == :any_value(counted, model_shelf(library, :recordings, others).size)
+  }
+
+  for row in rows {
     :value(detail, count) = row else panic("this page has only values")
     expect count == model_shelf(library, :recordings, others + [detail]).size
     total += count
@@ -146,7 +150,11 @@ test "each row of a filter's page leaves what it says, and one takes just that f
     var page = copy browser, can_come_off = false
     page.open(:values(filter.topic()))
     for at, row in page.rows(library) {
-      :value(_, count) = row else panic("this page has only values")
+      count = match row {
+        :value(_, promised) | :any_value(_, promised) => promised
+        else => panic("this page has only values")
+      }
+
       var chosen = copy page
       chosen.select(at)
       chosen.follow(library)

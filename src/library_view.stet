@@ -107,8 +107,8 @@ fn list_row(desk: Desk, row: Row) {
       )
     }
     :topic(topic) => ui.label("by {topic.name}", width: :fill)
-    :value(detail, count) => {
-      ui.label(detail.note(library), width: :fixed(32))
+    :value(_, count) | :any_value(_, count) => {
+      ui.label(row.name(library), width: :fixed(32))
       ui.label(count.with_noun("recording", "recordings"), style: muted, width: :fill)
     }
   })

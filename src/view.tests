@@ -46,6 +46,13 @@ test "a filter is chosen in two steps, and c clears it" {
   expect player.types("c").contains("Filters: none")
 }
 
+test "a filter can be taken off by itself, even when nothing passes" {
+  var player = Player(1)
+  expect player.types("f/artist\r\r/Otters\r\r13").contains("Nothing fits")
+  expect player.types("f/artist\r\r").contains("│ any artist ")
+  expect player.types("\r").contains("Filters: about a coal mine + from 1970  ")
+}
+
 test "choosing the value that's already on leaves the number of recordings beside it" {
   var player = Player(1)
   values = player.types("3f" + down + "\r/1970\r")
