@@ -3,6 +3,10 @@
 ## Open questions about the spec
 - Does a recording that fits *every* detail also "fit all but one"? The game takes the strictest
   reading: the right recording misses exactly one detail, and every other misses two or more.
+- Should a reissue's year and sleeve count as a recording's own? Here they don't. If they did, about
+  one call in 40 would have a second answer. Seed 6's second caller wants That Canary Again, but
+  Nobody's Canary also fits five details if it's dated by its 1974 reissue. Ruling such calls out
+  would change the shows that seeds give.
 - Is goodwill the caller's or the whole audience's? Here each caller has their own, and what's left
   of it becomes listeners, so one bad call doesn't end the show.
 

@@ -52,10 +52,10 @@ everything, but it's a cover. Press Enter, move down to its Original, and press 
   for each heard detail that it fits and a ✗ for each that it doesn't. The shelf of recordings has
   just those that fit every filter and the search. The other shelves and the counts are only tested.
 - **Secrets.** While a caller is on the line, the facts that the screen is drawn from don't depend
-  on the answer, an unheard detail, which detail is wrong or what later callers want. Nor does what
-  a free key does. A move that keeps the caller on the line tells only the detail that was asked
-  for, or that the record was wrong. The drawing itself is only tested, by playing a show beside a
-  twin whose callers want other records, and comparing the screens.
+  on the answer, the reply to a question that you haven't asked, which detail is wrong or what later
+  callers want. Nor does what a free key does. A move that keeps the caller on the line tells only
+  the detail that was asked for, or that the record was wrong. The drawing itself is only tested, by
+  playing a show beside a twin whose callers want other records, and comparing the screens.
 - **The library.** Each recording's singer was singing for that act in that year, each cover is
   later than its original, and a recording's facts agree with its album's, act's and singer's.
 - **Seeds.** No key changes the library, the callers or a request, and making a show reads no clock,
@@ -71,7 +71,8 @@ passing that check. That the search for such requests finishes is only tested.
 ## What's only tested
 - The rest of the library's consistency: unique names, careers that don't overlap, a cover's title
   and subject, and each album's tracks.
-- How the callers are lined up, that their words match the notes, and the screens. A simulated
-  player who knows only what the screen says never plays a wrong record.
+- How the callers are lined up, that their six details are on six topics, that their words match the
+  notes, and the screens. A simulated player who knows only what the screen says never plays a wrong
+  record.
 - That a seed gives the same show from one version to the next. src/golden/seed_1.txt has seed 1's
   callers and their answers, and five seeds' libraries and callers are pinned by a hash.
