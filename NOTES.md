@@ -1,18 +1,9 @@
 # Notes
 
-## Open questions about the spec
-- Does a recording that fits *every* detail also "fit all but one"? The game takes the strictest
-  reading: the right recording misses exactly one detail, and every other misses two or more.
-- Should a reissue's year and sleeve count as a recording's own? Here they don't. If they did, about
-  one call in 40 would have a second answer. Seed 6's second caller wants That Canary Again, but
-  Nobody's Canary also fits five details if it's dated by its 1974 reissue. Ruling such calls out
-  would change the shows that seeds give.
-- Is goodwill the caller's or the whole audience's? Here each caller has their own, and what's left
-  of it becomes listeners, so one bad call doesn't end the show.
-
 ## Rules that must always hold
 1. **Every request has one answer.** Once I've heard all of a caller's details, exactly one
-   recording fits all but one of them, and that's the record they want.
+   recording fits all but one of them, and that's the record they want. It misses exactly one
+   detail, and every other recording misses two or more.
 2. **I can find out why they were wrong.** The mistaken detail comes from a link that I can follow
    in the library, starting from the right recording.
 3. **Browsing is free.** Only a new question or a new wrong record costs goodwill, and I'm never
@@ -37,12 +28,15 @@
 - Between 4 and 30 recordings fit all but at most one of a caller's opening details.
 - A caller is never wrong about the tempo or the act's town.
 - A singer's former band is never a solo act.
-- A recording's year and sleeve are those of its first album, even if it was reissued.
+- A recording's year and sleeve are those of its first album. A reissue's are a mistake that a
+  caller can make, and never a fit.
 - "By Ada Finch" means her solo act. "Ada Finch sings" also fits what she sang with a band.
 - The topic of an unheard detail is no secret, since the notes show the question that would ask it.
 - A paste, or a key that's held with Ctrl or Alt, cancels an offer and is otherwise ignored, even in a
   search. Ctrl-C always quits, Ctrl-Z suspends and Ctrl-L redraws.
+- Esc and another key within 50 ms can't be told from Alt, so they do no more than cancel an offer.
 - A click or the wheel selects a row, and moving the selection that way cancels an offer.
+- Goodwill is each caller's own, so one bad call doesn't end the show.
 - A question can use up the last of the goodwill, and the offer warns of that.
 - When a call ends, however it ends, the answer, the mistake and all six details are shown.
 - Filters apply to recordings. The other shelves list the artists, albums and singers of those that

@@ -13,7 +13,8 @@ It needs a terminal of at least 80 by 24.
 ## How to play
 A caller has six details, and offers three. Only the right recording fits five of the six. The
 wrong detail belongs to another version of the song, the singer's former band, the band's other
-singer, the next track on the album or a reissue.
+singer, the next track on the album or a reissue. A recording's year and sleeve are those of its
+first album. A reissue's are a mistake that a caller can make, and never a fit.
 
 Each row of the library has a ✓ or a ✗ for each detail that you've heard. Browsing is free. A caller
 has 5 ♥ of goodwill: a question costs 1 and a wrong record 2, and at none they hang up. The right
@@ -29,6 +30,8 @@ record wins 200 listeners for each ♥ that's left, and losing a caller loses 10
 | p, g, n | Plays a recording, gives up on the caller, takes the next call |
 | y | Confirms a question, a record, giving up or quitting. Any other key cancels |
 | ?, q | Shows the help, quits |
+
+Esc and another key within 50 ms can't be told from Alt, so they do no more than cancel an offer.
 
 For a first call, try seed 1. Press Enter, and then `1`, `2` and `3`. One recording fits
 everything, but it's a cover. Press Enter, move down to its Original, and press `p` and `y`.
