@@ -340,3 +340,27 @@ test "all that a caller says, and every note, fits on an 80 by 24 screen" (seed:
     _ = player.types("n")
   }
 }
+
+const too_small = "Too small: needs 80 by 24"
+
+fn Player.resizes(edit self, size: (Int, Int)) -> Text {
+  @session.resize(size)
+  @types("")
+}
+
+test "the help and the first call say when the terminal is too small" {
+  size = each((120, 12), (79, 24), (80, 23), (30, 5), (80, 24))
+  var player = Player { app: App(1), session: ui.Session.new(size) }
+  for keys in ["", "\r"] {
+    expect player.types(keys).contains(too_small) == (size != (80, 24))
+  }
+}
+
+test "the warning comes and goes with a resize, and the call is as it was" {
+  var player = Player(1)
+  expect not player.types("1").contains(too_small)
+  expect player.resizes((60, 15)).contains(too_small)
+  screen = player.resizes((80, 24))
+  expect not screen.contains(too_small)
+  expect screen.contains("Filters: about a coal mine") and screen.contains("♥♥♥♥♥")
+}
