@@ -7,6 +7,7 @@ import ./library { RecordingId }
 
 const down = "\x1b[B"
 const left = "\x1b[D"
+const page_down = "\x1b[6~"
 
 type Player { app: App, session: ui.Session }
 
@@ -232,7 +233,7 @@ const any_keys: List<Str> = [
   down,
   left,
   "\x1b[A",
-  "\x1b[6~",
+  page_down,
   "\x1b[F",
 ]
 
@@ -363,4 +364,67 @@ test "the warning comes and goes with a resize, and the call is as it was" {
   screen = player.resizes((80, 24))
   expect not screen.contains(too_small)
   expect screen.contains("Filters: about a coal mine") and screen.contains("♥♥♥♥♥")
+}
+
+// Keys that lead from the first call to each screen, and to each kind of page in the library.
+const routes: List<Text> = [
+  "",
+  "?",
+  "\t" + down,
+  "123\r",
+  "123\r\r",
+  "\t\t\r",
+  "\t\t\t\r",
+  "123f",
+  "f\r",
+  "/Blue" + down,
+  "/Blue\r",
+  "/xyz\r",
+  "\tp",
+  "4",
+  "123\r" + down.repeat(6) + "p",
+  "g",
+  "q",
+  "4ypy",
+  "gy",
+  "gyn".repeat(caller_count),
+]
+
+test "every screen starts with the whole warning if it's too small, and else with the name" {
+  set_time_limit(120s)
+  var player = Player(1)
+  _ = player.types(each(routes))
+  for columns in [30, 45, 79, 80, 200] {
+    for rows in [5, 6, 12, 23, 24, 60] {
+      screen = player.resizes((columns, rows))
+      is_small = columns < 80 or rows < 24
+      expect screen.starts_with(" {too_small}") == is_small
+      expect screen.starts_with(" ● ON AIR  The Request Line") == not is_small
+      expect not (is_small and screen.contains("ON AIR"))
+    }
+  }
+}
+
+test "no resize changes the game, even while an offer stands" (columns: u8, rows: u8) {
+  set_time_limit(120s)
+  start = Player(1)
+  for route in routes {
+    var player = Player { app: start.app, session: ui.Session.new((80, 24)) }
+    _ = player.types(route)
+    before = player.app
+    _ = player.resizes((columns, rows / 4))
+    expect player.app == before
+  }
+}
+
+test "keys do the same in a terminal of any size" (choices: [u8; 20], columns: u8, rows: u8) {
+  set_time_limit(120s)
+  var usual = Player(1), resized = Player(1)
+  _ = resized.resizes((columns, rows / 4))
+  keys = any_keys.filter(key => key != page_down)  // How far that goes depends on the height.
+  for choice in choices {
+    _ = usual.types(keys[choice % keys.size])
+    _ = resized.types(keys[choice % keys.size])
+    expect resized.app == usual.app
+  }
 }
