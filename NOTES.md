@@ -44,5 +44,7 @@
 - Each row of a filter's page says how many recordings choosing it would leave. If that topic has a
   filter on, the first row, such as "any year", takes it off.
 - `p` plays the selected recording, or if the selected row isn't one, the recording that's open.
+- With fewer than 80 columns or 24 rows, every screen says "Too small: needs 80 by 24" in place of
+  the station's name. Those words show whole from 30 by 5 up, and come and go with a resize.
 - A seed is any whole number from 0 to 2^64 - 1. The tally and the seed are printed on leaving, and
   nothing is saved.

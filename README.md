@@ -8,7 +8,8 @@ between them to work out what the caller has mixed up, and play the right one.
     tmp/main                # a new show
     tmp/main --seed 1       # the same show every time
 
-It needs a terminal of at least 80 by 24.
+It needs a terminal of at least 80 by 24. In a smaller one, the top line says so, and the keys still
+work.
 
 ## How to play
 A caller has six details, and offers three. Only the right recording fits five of the six. The

@@ -11,11 +11,16 @@ import ./library_view { library_panel }
 import ./palette { accent, bad, key_cap, muted, run, strong }
 import ./shows { caller_count }
 
+// The smallest terminal that every screen fits.
+const min_columns = 80
+const min_rows = 24
+
 pub fn draw(edit app: App) {
   // Of these, only the tally is given more than the desk, and it waits until every call is over.
   claim never uses ui.View except [
     ui.intercept_keys,
     ui.quit,
+    ui.with_size,
     header,
     help_card,
     tally_card,
@@ -31,25 +36,33 @@ pub fn draw(edit app: App) {
   if app.mode == :quitting { return ui.quit() }
 
   desk = Desk(app)
-  header(desk)
-  match app.mode {
-    :help => help_card()
-    :tally => tally_card(app)
-    else => {
-      call_panel(desk)
-      app.select(library_panel(desk))
+  ui.with_size((columns, rows) => {
+    header(desk, is_too_small: columns < min_columns or rows < min_rows)
+    match app.mode {
+      :help => help_card()
+      :tally => tally_card(app)
+      else => {
+        call_panel(desk)
+        app.select(library_panel(desk))
+      }
     }
-  }
 
-  footer(desk)
+    footer(desk)
+  })
 }
 
-fn header(desk: Desk) {
-  ui.row(padding: (1, 0), () => {
-    ui.styled_text([run("● ON AIR  ", bad), run("The Request Line", accent)], wraps: false)
-    ui.spacer()
-    ui.label("Caller {desk.turn + 1} of {caller_count}   ")
-    ui.label("{desk.listeners.with_commas()} listeners", style: strong)
+fn header(desk: Desk, is_too_small: Bool) {
+  ui.row(gap: 1, padding: (1, 0), () => {
+    if is_too_small {
+      ui.label("Too small: needs {min_columns} by {min_rows}", style: bad)
+    } else {
+      ui.styled_text([run("● ON AIR  ", bad), run("The Request Line", accent)], wraps: false)
+    }
+
+    // This gets only the room that's left, so that it never cuts the warning short.
+    turn = run("Caller {desk.turn + 1} of {caller_count}   ")
+    listeners = run("{desk.listeners.with_commas()} listeners", strong)
+    ui.styled_text([turn, listeners], wraps: false, align: :right, width: :fill)
   })
 }
 
