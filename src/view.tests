@@ -8,6 +8,7 @@ import ./library { RecordingId }
 const down = "\x1b[B"
 const left = "\x1b[D"
 const page_down = "\x1b[6~"
+const ctrl_h = "\x08"
 
 type Player { app: App, session: ui.Session }
 
@@ -427,4 +428,18 @@ test "keys do the same in a terminal of any size" (choices: [u8; 20], columns: u
     _ = resized.types(keys[choice % keys.size])
     expect resized.app == usual.app
   }
+}
+
+test "Ctrl-H takes the last letter off a search" {
+  var player = Player(1)
+  screen = player.types("/lighx" + ctrl_h)
+  expect screen.contains("Name has: ligh_") and screen.contains("Recordings (15)")
+}
+
+test "Ctrl-H goes back, and cancels an offer" {
+  var player = Player(1)
+  expect player.types("\r").contains("Recording: Alibi Serenade")
+  expect player.types(ctrl_h).contains("Recordings (630)")
+  expect player.types("g" + ctrl_h + "y").contains("Walter, a beekeeper  ♥♥♥♥♥")
+  expect player.app.show.call().status == :waiting
 }
