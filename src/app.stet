@@ -80,6 +80,12 @@ pub fn App.handle(edit self, event: Event) -> Bool uses nothing {
   // No offer outlasts the next thing that's typed, whatever is held with it.
   claim if old @mode is :offering(_) { @mode is not :offering(_) }
 
+  // Only a plain character can cost goodwill, accept an offer or change a call, so no paste or
+  // Backspace does.
+  claim if event is not :key(:char(_), :plain) {
+    identical(@show, old @show) and (@mode == :quitting) == (old @mode == :quitting)
+  }
+
   // Anything but a plain key can at most cancel an offer, and is passed on, so Ctrl-C still quits.
   claim if event is not :key(_, :plain) {
     not result

@@ -443,3 +443,15 @@ test "Ctrl-H goes back, and cancels an offer" {
   expect player.types("g" + ctrl_h + "y").contains("Walter, a beekeeper  ♥♥♥♥♥")
   expect player.app.show.call().status == :waiting
 }
+
+test "Ctrl-H does just what Backspace does, on every screen" {
+  route = each(routes)
+  var one = Player(1), other = Player(1)
+  expect one.types(route) == other.types(route)
+
+  // That's enough presses to empty any route's search or history, and then one more.
+  for _ in 0..5 {
+    expect one.types(ctrl_h) == other.types("\x7f")
+    expect one.app == other.app
+  }
+}
