@@ -32,8 +32,9 @@
   caller can make, and never a fit.
 - "By Ada Finch" means her solo act. "Ada Finch sings" also fits what she sang with a band.
 - The topic of an unheard detail is no secret, since the notes show the question that would ask it.
-- A paste, or a key that's held with Ctrl or Alt, cancels an offer and is otherwise ignored, even in a
-  search. Ctrl-C always quits, Ctrl-Z suspends and Ctrl-L redraws.
+- Ctrl-H does just what Backspace does, on every screen.
+- A paste, or any other key that's held with Ctrl or Alt, cancels an offer and is otherwise ignored,
+  even in a search. Ctrl-C always quits, Ctrl-Z suspends and Ctrl-L redraws.
 - Esc and another key within 50 ms can't be told from Alt, so they do no more than cancel an offer.
 - A click or the wheel selects a row, and moving the selection that way cancels an offer.
 - Goodwill is each caller's own, so one bad call doesn't end the show.

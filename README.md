@@ -26,6 +26,7 @@ record wins 200 listeners for each ♥ that's left, and losing a caller loses 10
 | 1 to 6 | Filters by that detail, or asks for it if you haven't heard it |
 | ↑ ↓ PgUp PgDn Home End | Selects a row |
 | Enter or →, Esc or ← | Follows a link, goes back |
+| Backspace or Ctrl-H | Deletes the last character while you type a search, and otherwise goes back |
 | Tab | Goes round the recordings, artists, albums and singers |
 | f, c, / | Chooses any filter, clears the filters, finds by name |
 | p, g, n | Plays a recording, gives up on the caller, takes the next call |

@@ -86,16 +86,22 @@ pub fn App.handle(edit self, event: Event) -> Bool uses nothing {
     identical(@show, old @show) and (@mode == :quitting) == (old @mode == :quitting)
   }
 
-  // Anything but a plain key can at most cancel an offer, and is passed on, so Ctrl-C still quits.
-  claim if event is not :key(_, :plain) {
+  // Anything but a plain key or Ctrl-H can at most cancel an offer, and is passed on, so Ctrl-C
+  // still quits.
+  claim if event is not :key(_, :plain) | :key(:char('h'), :ctrl) {
     not result
       and identical(self, App { ..old self, mode: @mode })
       and @mode == if old @mode is :offering(_) { :browsing } else { old @mode }
   }
 
-  if event is :key(key, :plain) { return @press(key) }
-  @cancel_offer()
-  false
+  match event {
+    :key(key, :plain) => @press(key)
+    :key(:char('h'), :ctrl) => @press(:backspace)  // Some terminals send Backspace this way.
+    else => {
+      @cancel_offer()
+      false
+    }
+  }
 }
 
 fn App.cancel_offer(edit self) {
