@@ -258,7 +258,7 @@ test "y with Ctrl or Alt, or pasted, cancels an offer and doesn't accept it" {
   var player = Player(1)
   before = player.types("")
   _ = player.types("g")
-  expect player.types(each("\x19", "\x1by", "\x1b[200~y\x1b[201~")) == before
+  expect player.types(each("\x19", "\x1by", pasted("y"))) == before
 }
 
 test "a key with any modifier cancels an offer and does nothing else" {
@@ -454,4 +454,23 @@ test "Ctrl-H does just what Backspace does, on every screen" {
     expect one.types(ctrl_h) == other.types("\x7f")
     expect one.app == other.app
   }
+}
+
+// The bytes that a terminal sends for a paste.
+fn pasted(text: Str) -> Text { "\x1b[200~{text}\x1b[201~" }
+
+test "a paste is added to the search without its line break, and typing goes on" {
+  var player = Player(1)
+  screen = player.types("/Blue" + pasted(" Beacon" + each("\n", "\r", "\r\n")))
+  expect screen.contains("Name has: Blue Beacon_") and screen.contains("Recordings (4)")
+  expect player.types("s").contains("Name has: Blue Beacons_")
+}
+
+test "pasted letters neither make an offer nor accept one" {
+  var player = Player(1)
+  before = player.types("")
+  expect player.types(pasted("gy")) == before
+  expect player.types("4").contains(" y/n")
+  expect player.types(pasted("y")) == before
+  expect before.contains("4 ask ") and before.contains("♥♥♥♥♥")
 }
