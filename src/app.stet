@@ -86,9 +86,16 @@ pub fn App.handle(edit self, event: Event) -> Bool uses nothing {
     identical(@show, old @show) and (@mode == :quitting) == (old @mode == :quitting)
   }
 
-  // Anything but a plain key or Ctrl-H can at most cancel an offer, and is passed on, so Ctrl-C
-  // still quits.
-  claim if event is not :key(_, :plain) | :key(:char('h'), :ctrl) {
+  // A search takes a paste, which changes only the search and the selection. Anything else but a
+  // plain key or Ctrl-H can at most cancel an offer, and is passed on, so Ctrl-C still quits.
+  claim if event is :paste(_) and old @mode == :searching {
+    result
+      and identical(self, App { ..old self, browser: @browser })
+      and @browser.here.page == old @browser.here.page
+      and @browser.history == old @browser.history
+      and @browser.shelf == old @browser.shelf
+      and @browser.filters == old @browser.filters
+  } else if event is not :key(_, :plain) | :key(:char('h'), :ctrl) {
     not result
       and identical(self, App { ..old self, mode: @mode })
       and @mode == if old @mode is :offering(_) { :browsing } else { old @mode }

@@ -474,3 +474,52 @@ test "pasted letters neither make an offer nor accept one" {
   expect player.types(pasted("y")) == before
   expect before.contains("4 ask ") and before.contains("♥♥♥♥♥")
 }
+
+// Most of these would be commands outside a search, and [A after an Esc is the Up key.
+const printable = "Blue ypgq/?1[Aé♥🎷"
+
+// Every C0 and C1 control, Unicode's own line breaks, and two marks that turn text around.
+fn control_chars() -> List<Char> {
+  codes = List.filled_by(0xa0, code => u8(code)).filter(code => code is not ' '..='~')
+  codes.map(code => Char(code)) + "\u{2028}\u{2029}\u{200f}\u{202e}".char_list()
+}
+
+test "a paste in a search does just what typing its printable characters would" (
+  choices: List<(Bool, u8)>,
+  route: u8,
+) {
+  set_time_limit(120s)
+  var clipboard = "", typed = ""
+  for (is_control, choice) in choices {
+    chars = if is_control { control_chars() } else { printable.char_list() }
+    clipboard.push_char(chars[choice % chars.size])
+    if not is_control { typed.push_char(chars[choice % chars.size]) }
+  }
+
+  searches: List<Text> = ["/", "/B" + down, "\t/", "123\r/", "f/", "f\r/", "gy/"]
+  search = searches[route % searches.size]
+  var paster = Player(1), typist = Player(1)
+  expect paster.types(search + pasted(clipboard)) == typist.types(search + typed)
+  expect paster.app == typist.app and paster.app.mode == :searching
+}
+
+test "a paste with nothing printable leaves the search and the selection alone" {
+  var player = Player(1)
+  _ = player.types("/Blue" + down)
+  before = player.app
+  _ = player.types(pasted(each("", Text.from_chars(control_chars()))))
+  expect player.app == before
+}
+
+test "outside a search, a paste only cancels an offer" {
+  var player = Player(1)
+  _ = player.types(each(routes))
+  if player.app.mode == :searching { _ = player.types("\r") }
+
+  var expected = copy player.app
+  if expected.mode is :offering(_) { _ = expected.press(:char('n')) }
+  for text in ["y", "qy"][..] + any_keys {
+    _ = player.types(pasted(text))
+    expect player.app == expected
+  }
+}
