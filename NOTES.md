@@ -20,6 +20,8 @@
    a call that's over stays as it ended.
 10. **Nothing spoils the puzzle.** While a caller is on the line, the screen gives away neither the
     answer, nor a detail that I haven't heard, nor which detail is wrong.
+11. **No paste, Backspace or resize** ever costs goodwill, confirms an offer or changes a call.
+    Pasted text never acts as keys.
 
 ## Other rules
 - A caller always begins with the song's subject, and no two callers in a show want the same subject.
@@ -32,9 +34,12 @@
   caller can make, and never a fit.
 - "By Ada Finch" means her solo act. "Ada Finch sings" also fits what she sang with a band.
 - The topic of an unheard detail is no secret, since the notes show the question that would ask it.
-- Ctrl-H does just what Backspace does, on every screen.
-- A paste, or any other key that's held with Ctrl or Alt, cancels an offer and is otherwise ignored,
-  even in a search. Ctrl-C always quits, Ctrl-Z suspends and Ctrl-L redraws.
+- Ctrl-H does just what Backspace does, on every screen. Ctrl-C always quits, Ctrl-Z suspends and
+  Ctrl-L redraws. Any other key that's held with Ctrl or Alt cancels an offer and is otherwise
+  ignored, even in a search.
+- While a search is being typed, a paste adds its text to the end, and the search stays open. Line
+  breaks, tabs and other control characters are left out, and so are the invisible marks that set
+  the direction of text. Anywhere else, a paste only cancels an offer.
 - Esc and another key within 50 ms can't be told from Alt, so they do no more than cancel an offer.
 - A click or the wheel selects a row, and moving the selection that way cancels an offer.
 - Goodwill is each caller's own, so one bad call doesn't end the show.

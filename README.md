@@ -28,7 +28,7 @@ record wins 200 listeners for each ♥ that's left, and losing a caller loses 10
 | Enter or →, Esc or ← | Follows a link, goes back |
 | Backspace or Ctrl-H | Deletes the last character while you type a search, and otherwise goes back |
 | Tab | Goes round the recordings, artists, albums and singers |
-| f, c, / | Chooses any filter, clears the filters, finds by name |
+| f, c, / | Chooses any filter, clears the filters, finds by a name that you type or paste |
 | p, g, n | Plays a recording, gives up on the caller, takes the next call |
 | y | Confirms a question, a record, giving up or quitting. Any other key cancels |
 | ?, q | Shows the help, quits |

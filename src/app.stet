@@ -104,6 +104,10 @@ pub fn App.handle(edit self, event: Event) -> Bool uses nothing {
   match event {
     :key(key, :plain) => @press(key)
     :key(:char('h'), :ctrl) => @press(:backspace)  // Some terminals send Backspace this way.
+    :paste(text) if @mode == :searching => {
+      @paste_into_search(text)
+      true
+    }
     else => {
       @cancel_offer()
       false
@@ -268,4 +272,11 @@ fn App.press_searching(edit self, key: Key) -> Bool {
 
   if search != @browser.here.search { @browser.search_for(search) }
   true
+}
+
+fn App.paste_into_search(edit self, text: Str) {
+  proved require @mode == :searching
+
+  added = Text.from_chars(text.chars.filter(char => not char.is_unsafe_to_print()))
+  if not added.is_empty() { @browser.search_for(@browser.here.search + added) }
 }
