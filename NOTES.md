@@ -22,6 +22,8 @@
     answer, nor a detail that I haven't heard, nor which detail is wrong.
 11. **No paste, Backspace or resize** ever costs goodwill, confirms an offer or changes a call.
     Pasted text never acts as keys.
+12. **`p` only ever offers the recording that I've selected** or, failing that, the one whose page
+    I'm on. Otherwise it offers none.
 
 ## Other rules
 - A caller always begins with the song's subject, and no two callers in a show want the same subject.
@@ -49,7 +51,6 @@
   pass. Filters are cleared for each new caller.
 - Each row of a filter's page says how many recordings choosing it would leave. If that topic has a
   filter on, the first row, such as "any year", takes it off.
-- `p` plays the selected recording, or if the selected row isn't one, the recording that's open.
 - With fewer than 80 columns or 24 rows, every screen says "Too small: needs 80 by 24" in place of
   the station's name. Those words show whole from 30 by 5 up, and come and go with a resize.
 - A seed is any whole number from 0 to 2^64 - 1. The tally and the seed are printed on leaving, and

@@ -2,7 +2,7 @@
 import random
 import extra/tui { Key, Mods }
 import ./details { fits }
-import ./entries { Link }
+import ./entries { Entry, Link }
 import ./library { RecordingId }
 
 const down = "\x1b[B"
@@ -22,8 +22,11 @@ fn Player.new(seed: u64, size: (Int, Int) = (80, 24)) -> Player {
 // Returns the text on the screen after these keys are typed.
 fn Player.types(edit self, keys: Str) -> Text {
   @session.send_keys(keys)
-  frame = @session.render((edit provider) => with ui.View = edit provider { draw(edit @app) })
-  frame.text()
+  @frame().text()
+}
+
+fn Player.frame(edit self) -> tui.Frame {
+  @session.render((edit provider) => with ui.View = edit provider { draw(edit @app) })
 }
 
 test "Tab goes round the shelves" {
@@ -521,5 +524,71 @@ test "outside a search, a paste only cancels an offer" {
   for text in ["y", "qy"][..] + any_keys {
     _ = player.types(pasted(text))
     expect player.app == expected
+  }
+}
+
+test "p doesn't take a recording from the page before" {
+  var player = Player(1)
+  expect player.types("123\r\r").contains("Artist: The Paper Badgers")
+  expect ui.highlighted_text(player.frame()).contains("Yvonne Tandy")
+  expect player.types("p").contains("Select a recording first.")
+  expect player.types("y").contains("♥♥♥♥♥")
+  expect player.types(left + "p").contains("Play Canary Blues by The Paper Badgers?")
+}
+
+test "p takes nothing while a filter is being chosen" {
+  var player = Player(1)
+  expect player.types("123\rfp").contains("Select a recording first.")
+}
+
+// The recording whose row is highlighted, going by the screen and not by the browser.
+fn Player.highlighted_recording(edit self) -> RecordingId? {
+  row = ui.highlighted_text(@frame())
+  library = @app.show.library.value
+  found = library
+    .recordings_where(recording => row.contains(" {recording.title.first_bytes(20)}"))
+    .filter(id => row.contains(Entry.recording(id).summary(library)))
+  expect found.size <= 1
+  found.first()
+}
+
+test "on every kind of page, p offers the highlighted recording, else the open one, else none" {
+  set_time_limit(120s)
+
+  // A shelf has no history. Each other page is reached by way of a recording's.
+  (route, heading) = each(
+    ("", "Recordings ("),
+    ("\r\t", "Artists ("),
+    ("\r\t\t", "Albums ("),
+    ("\r\t\t\t", "Singers ("),
+    ("123\r", "Recording: "),
+    ("123\r/Canary\r\r", "Recording: "),
+    ("123\r\r", "Artist: "),
+    ("123\r/Desmond\r\r", "Musician: "),
+    ("123\r/Private\r\r", "Album: "),
+    ("123\rf", "Filter ─"),
+    ("123\rf\r", "Filter by "),
+  )
+
+  var player = Player(1, (200, 24))  // It's wide enough to show all of a row's notes.
+  expect player.types(route).contains(heading)
+
+  // A search moves the rows, or leaves none.
+  _ = player.types(each("", "/an\r", "/xyz\r"))
+  page = player.app.browser.here.page
+  open: RecordingId? = if page is :entry(:recording(id)) { id } else { none }
+  for _ in 0..12 {
+    expected = player.highlighted_recording() else open
+    screen = player.types("p")
+    if expected is some(id) {
+      library = player.app.show.library.value
+      recording = library.recordings[id]
+      expect screen.contains("Play {recording.title} by {library.artists[recording.artist].name}?")
+      expect player.app.mode == :offering(:move(:play(id)))
+    } else {
+      expect screen.contains("Select a recording first.") and player.app.mode == :browsing
+    }
+
+    _ = player.types("n" + down)
   }
 }
