@@ -40,6 +40,10 @@ spec fn lists(rows: [Row], entry: Entry) -> Bool {
   any row in rows { row is :link(link) and link.entry == entry }
 }
 
+spec fn selects(visit: Visit, rows: [Row], id: RecordingId) -> Bool {
+  rows.get(visit.selected) is some(:link(link)) and link.entry == :recording(id)
+}
+
 pub fn Browser.new() -> Browser { Browser {} }
 
 pub fn Row.name(self, library: Library) -> Text {
@@ -116,6 +120,20 @@ pub fn Browser.selected_row(self, library: Library) -> Row? { @rows(library).get
 
 // The recording that's selected, or else the one whose entry is open.
 pub fn Browser.recording_in_hand(self, library: Library) -> RecordingId? {
+  // It's never any other, however the player came to this page.
+  claim if result is some(id) {
+    selects(@here, @rows(library), id) or @here.page == :entry(:recording(id))
+  }
+
+  // A selected recording always wins, and there's always one on a recording's page.
+  claim if @rows(library) returns rows {
+    every id: RecordingId {
+      if selects(@here, rows, id) { result == id }
+    }
+  }
+
+  claim if @here.page is :entry(:recording(_)) { result is not none }
+
   if @selected_row(library) is some(:link(Link { entry: :recording(id), .. })) { return id }
   if @here.page is :entry(:recording(id)) { id } else { none }
 }
