@@ -32,6 +32,18 @@ test "the terminal is put back after SIGTERM" {
   expect Terminal.mode is :normal and Signals.exit_signal == :term
 }
 
+test "a resize brings the warning and takes it away, with no key pressed" {
+  run_as_written()
+  Terminal.after(1s, 60, 15)
+  Signals.after(1s, :winch)
+  Terminal.after(2s, 80, 24)
+  Signals.after(2s, :winch)
+  Signals.after(3s, :term)
+  _ = main()
+  (before, after) = Stdout.out.cut_bytes("Too small: needs 80 by 24")
+  expect before.contains("ON AIR") and after?.contains("ON AIR") == true
+}
+
 test "it says so if there's no terminal" {
   Terminal.attached = false
   expect main() == 1 and Log.lines.any(line => line.contains("can't use the terminal"))

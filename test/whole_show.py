@@ -43,6 +43,11 @@ code, output = play("1", "\r123\r" + DOWN * 3 + "pyn" + "gyn" * 7 + "q")
 assert code == 0, code
 assert "Listener tally: 1,300. For the same show, use --seed 1" in output, output[-500:]
 
+# The same call, by a pasted title with a letter too many, which Ctrl-H takes off.
+PASTE = "\x1b[200~Canary Bluesx\r\n\x1b[201~"
+code, output = play("1", "\r123/" + PASTE + "\x08\r\r" + DOWN * 3 + "pyqy")
+assert code == 0 and "Listener tally: 2,000." in output, output[-500:]
+
 largest = str(2**64 - 1)
 code, output = play(largest, "\r" + "4y5y6ygyn" * 8 + "q")
 assert code == 0 and f"Listener tally: 200. For the same show, use --seed {largest}" in output
