@@ -42,7 +42,14 @@ everything, but it's a cover. Press Enter, move down to its Original, and press 
 - **Keys.** No key but a `y` to an offer changes any call, so browsing is free. While you browse, a
   number, `p` or `g` offers its own move if that can be made, and `y` makes that move and no other.
   Any other key cancels the offer, and a record is never left on offer once you've selected another.
-  The offer's words, and which recording `p` takes from the page, are only tested.
+  The offer's words are only tested.
+- **What `p` takes** is the selected recording, or else the one whose page is open, and otherwise
+  none, on any page and however you got there. That the selected row is the one that's highlighted
+  is only tested.
+- **Pastes and Backspace** never cost goodwill, confirm an offer or change a call, and nor does
+  Ctrl-H. While you type a search, a paste can change only the search and the selection. Anywhere
+  else it only cancels an offer. Which text it adds, and that Ctrl-H does just what Backspace does,
+  are only tested.
 - **Goodwill.** It goes only on questions and wrong records, and none is paid for twice. Questions
   alone never make a caller hang up. Nothing changes a call that's over, not even giving up.
 - **Turns.** Callers come one at a time, with none skipped. Only `n` brings on the next, once a call
@@ -79,5 +86,7 @@ passing that check. That the search for such requests finishes is only tested.
 - How the callers are lined up, that their six details are on six topics, that their words match the
   notes, and the screens. A simulated player who knows only what the screen says never plays a wrong
   record.
+- The warning on a small terminal, that keys work at any size, and that a resize never costs
+  goodwill, confirms an offer or changes a call.
 - That a seed gives the same show from one version to the next. src/golden/seed_1.txt has seed 1's
   callers and their answers, and five seeds' libraries and callers are pinned by a hash.
