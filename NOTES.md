@@ -6,8 +6,8 @@
    detail, and every other recording misses two or more.
 2. **I can find out why they were wrong.** The mistaken detail comes from a link that I can follow
    in the library, starting from the right recording.
-3. **Browsing is free.** Only a new question or a new wrong record costs goodwill, and I'm never
-   charged twice for the same one.
+3. **Browsing is free,** and so are crossing off and naming a mix-up. Only a new question or a new
+   wrong record costs goodwill, and I'm never charged twice for the same one.
 4. **Care is never punished.** I can always afford to hear every detail and then play the right
    record, and that always wins listeners.
 5. **The tally is honest.** It counts each call once, and a question or a wrong record never raises it.
@@ -15,7 +15,8 @@
 7. **The library never contradicts itself.** Nobody sings for a band that they weren't in, and no
    cover is older than its original.
 8. **I can trust the marks and the filters.** A ✓ means that the recording fits that detail, and
-   the filters leave exactly the recordings that fit.
+   the filters leave exactly the recordings that fit. Suspects ignores the filters, and has exactly
+   the recordings that miss at most one detail that I've heard.
 9. **`y` does what was offered,** and nothing else. Callers come one at a time, none is skipped, and
    a call that's over stays as it ended.
 10. **Nothing spoils the puzzle.** While a caller is on the line, the screen gives away neither the
@@ -24,6 +25,10 @@
     Pasted text never acts as keys.
 12. **`p` only ever offers the recording that I've selected** or, failing that, the one whose page
     I'm on. Otherwise it offers none.
+13. **The record that the caller wants is always on the Suspects shelf,** unless my search hides it.
+14. **Until a call is over, nothing tells me whether a crossing-off or a mix-up is right.**
+15. **Every call has a mix-up that wins the bonus.** It's paid once, just when I play the right
+    record with a right mix-up named.
 
 ## Other rules
 - A caller always begins with the song's subject, and no two callers in a show want the same subject.
@@ -47,8 +52,25 @@
 - Goodwill is each caller's own, so one bad call doesn't end the show.
 - A question can use up the last of the goodwill, and the offer warns of that.
 - When a call ends, however it ends, the answer, the mistake and all six details are shown.
-- Filters apply to recordings. The other shelves list the artists, albums and singers of those that
-  pass. Filters are cleared for each new caller.
+- Filters apply to recordings. Artists, Albums and Singers list what's behind those that pass.
+  Filters are cleared for each new caller.
+- Setting or clearing a filter from Suspects, or from a page that was reached from it, shows
+  Recordings.
+- Suspects that miss nothing come first, and otherwise the order is that of Recordings. Once a call
+  is over, all six details count as heard, so only the answer is left.
+- When more is heard, the selection on Suspects stays on its recording, or goes to the first row if
+  that's gone. Going back to the list does the same for the recording that was selected on leaving.
+  `s`, like Tab, opens the shelf afresh, at its first row and with no search.
+- Both of the counts on Suspects are of the rows that the search leaves.
+- A recording that's crossed off keeps its place, and is marked in every list and on its own page.
+  A wrong record is crossed off for good. Any other can still be played, and the offer says that it
+  was crossed off.
+- `m` takes only the selected row, and never the entry whose page is open. It can name a recording
+  that's crossed off.
+- A mix-up "has the caller's wrong detail" if it gets a ✓ for it. So a singer's former band that
+  plays the wrong genre is right, even though the caller was thinking of a cover.
+- The ending judges a mix-up only if the right record was played.
+- Once a call is over, `x` and `m` do nothing. Each caller starts with nothing crossed off or named.
 - Each row of a filter's page says how many recordings choosing it would leave. If that topic has a
   filter on, the first row, such as "any year", takes it off.
 - With fewer than 80 columns or 24 rows, every screen says "Too small: needs 80 by 24" in place of
