@@ -62,7 +62,9 @@ pub fn App.new(seed: u64) -> App uses nothing {
   App.of(Show(seed))
 }
 
-pub fn App.of(take show: Show) -> App { App { callers: cast(show.seed), show, browser: Browser() } }
+pub fn App.of(take show: Show) -> App {
+  App { callers: cast(show.seed), browser: Browser(show.call().heard()), show }
+}
 
 pub fn App.caller(self) -> Caller { @callers[@show.current] }
 
@@ -220,6 +222,7 @@ fn App.accept(edit self, offer: Offer) {
   }
 
   @show.make(move)
+  @browser.hear(@show.call().heard())
   @latest = move
   @mode = :browsing
 
@@ -238,7 +241,7 @@ fn App.move_on(edit self) {
   }
 
   @show.take_next_call()
-  @browser = Browser()
+  @browser = Browser(@show.call().heard())
   @latest = none
 }
 
@@ -249,6 +252,7 @@ fn App.press_browsing(edit self, key: Key) -> Bool {
     :enter | :right => @browser.follow(@show.library.value)
     :escape | :left | :backspace => @browser.go_back()
     :tab => @browser.open_shelf(Shelf.all[(Int(@browser.shelf) + 1) % Shelf.all.size])
+    :char('s') => @browser.open_shelf(:suspects)
     :char('f') => if @browser.here.page != :topics { @browser.open(:topics) }
     :char('c') => @browser.clear_filters()
     :char('/') => @mode = :searching

@@ -1,5 +1,5 @@
 // Where the player is in the library, how they got there, and which filters are on. It's given the
-// library alone, so nothing here can cost goodwill or give an answer away.
+// library and what's been heard, so nothing here can cost goodwill or give an answer away.
 import ./details { Detail, Topic, fact, fits, misses }
 import ./entries { Entry, Link, link_to }
 import ./library { Library, Recording, RecordingId }
@@ -9,6 +9,7 @@ pub table Shelf | title: Str {
   artists       | "Artists"
   albums        | "Albums"
   singers       | "Singers"
+  suspects      | "Suspects"
 }
 
 // `topics` and `values` are the two steps of choosing a filter.
@@ -25,6 +26,8 @@ pub type Browser {
   pub readonly history: List<Visit> = [],
   pub readonly shelf: Shelf = :recordings,
   pub readonly filters: List<Detail> = [],
+  // The caller's details that have been heard, which decide who the suspects are.
+  pub readonly heard: List<Detail>,
 }
   // There's one filter on each topic at most, since no recording fits two.
   claim every one in @filters {
@@ -44,7 +47,7 @@ spec fn selects(visit: Visit, rows: [Row], id: RecordingId) -> Bool {
   rows.get(visit.selected) is some(:link(link)) and link.entry == :recording(id)
 }
 
-pub fn Browser.new() -> Browser { Browser {} }
+pub fn Browser.new(take heard: List<Detail> = []) -> Browser { Browser { heard } }
 
 pub fn Row.name(self, library: Library) -> Text {
   match self {
@@ -72,7 +75,7 @@ pub fn Browser.rows(self, library: Library) -> List<Row> {
 
   rows: List<Row> = match @here.page {
     :shelf(shelf) =>
-      shelved(library, shelf, @filters).map(entry => Row.link(link_to(library, "", entry)))
+      shelved(library, shelf, @filters, @heard).map(entry => Row.link(link_to(library, "", entry)))
     :entry(entry) => entry.links(library).map(link => Row.link(link))
     :topics => Topic.all.map(topic => Row.topic(topic))
     :values(topic) => values(library, topic, @filters)
@@ -82,8 +85,9 @@ pub fn Browser.rows(self, library: Library) -> List<Row> {
   rows.filter(row => row.name(library).lower_ascii().contains(search))
 }
 
-// The recordings that pass the filters, or else their artists, albums or singers, by name.
-fn shelved(library: Library, shelf: Shelf, filters: [Detail]) -> List<Entry> {
+// The recordings that pass the filters, or else their artists, albums or singers, by name. Only the
+// suspects ignore the filters.
+fn shelved(library: Library, shelf: Shelf, filters: [Detail], heard: [Detail]) -> List<Entry> {
   claim if shelf == :recordings {
     every id: RecordingId { result.has(:recording(id)) == fits_all(library, id, filters) }
   }
@@ -96,9 +100,17 @@ fn shelved(library: Library, shelf: Shelf, filters: [Detail]) -> List<Entry> {
     :albums => library
       .albums_where(album => album.tracks.any(id => passing.has(id)))
       .map(id => Entry.album(id))
+    :suspects => return suspects(library, heard).map(id => Entry.recording(id))
   }
 
   Set.of(found).keys().sorted_by(entry => entry.title(library))
+}
+
+// The recordings that miss no heard detail, and then those that miss one, each by title.
+fn suspects(library: Library, heard: [Detail]) -> List<RecordingId> {
+  library
+    .recordings_where(recording => misses(recording, heard) <= 1)
+    .sorted_by(id => (misses(library.recordings[id], heard), id.title[..]))
 }
 
 // The values on a topic that some recording has, among those that pass the other filters. If the
@@ -139,6 +151,8 @@ pub fn Browser.recording_in_hand(self, library: Library) -> RecordingId? {
 }
 
 pub fn Browser.select(edit self, row: Size) { @here.selected = row }
+
+pub fn Browser.hear(edit self, take heard: List<Detail>) { @heard = heard }
 
 pub fn Browser.search_for(edit self, take search: Text) {
   @here = Visit { page: @here.page, search }
@@ -189,12 +203,17 @@ fn Browser.set_filter(edit self, detail: Detail) {
 
 fn Browser.drop_filter(edit self, topic: Topic) {
   @filters.retain(filter => filter.topic() != topic)
-  @open_shelf(@shelf)
+  @show_filtered()
 }
 
 pub fn Browser.clear_filters(edit self) {
   claim @filters.is_empty()
 
   @filters.clear()
-  @open_shelf(@shelf)
+  @show_filtered()
+}
+
+// A change of filters wouldn't show among the suspects.
+fn Browser.show_filtered(edit self) {
+  @open_shelf(if @shelf == :suspects { :recordings } else { @shelf })
 }

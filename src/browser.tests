@@ -78,12 +78,23 @@ test "on a recording's entry, a selected cover is in hand instead of it" {
   expect browser.recording_in_hand(library) == beacon_cover
 }
 
+fn model_misses(recording: Recording, heard: [Detail]) -> Int {
+  heard.count(detail => fact(recording, detail.topic()) != detail)
+}
+
 // What a shelf should have, worked out one recording at a time.
-fn model_shelf(library: Library, shelf: Shelf, filters: [Detail]) -> Set<Entry> {
+fn model_shelf(
+  library: Library,
+  shelf: Shelf,
+  filters: [Detail],
+  heard: [Detail] = [],
+) -> Set<Entry> {
   var entries = Set<Entry>()
   for id: RecordingId, recording in library.recordings {
-    if filters.any(filter => fact(recording, filter.topic()) != filter) { continue }
+    is_filtered_out = filters.any(filter => fact(recording, filter.topic()) != filter)
+    if is_filtered_out and shelf != :suspects { continue }
     match shelf {
+      :suspects => if model_misses(recording, heard) <= 1 { entries.add(:recording(id)) }
       :recordings => entries.add(:recording(id))
       :artists => entries.add(:artist(recording.artist))
       :singers => entries.add(:person(recording.singer))
@@ -107,13 +118,15 @@ test "every shelf and every count agrees with a plain search" (
 
   // The filters are all one recording's, so that something passes them.
   sample = library.recordings[rng.below(library.recordings.size)]
+  wanted = library.recordings[rng.below(library.recordings.size)]
+  browser.hear(topics.map(topic => fact(wanted, topic)))
   for topic in topics {
     browser.toggle_filter(fact(sample, topic))
     for shelf in Shelf.all {
       browser.open_shelf(shelf)
       listed = browser.rows(library)
         .filter_map(row => if row is :link(link) { some(link.entry) } else { none })
-      expected = model_shelf(library, shelf, browser.filters)
+      expected = model_shelf(library, shelf, browser.filters, browser.heard)
       expect Set.of(listed) == expected and listed.size == expected.size
     }
   }
@@ -164,4 +177,24 @@ test "each row of a filter's page leaves what it says, and one takes just that f
 
     expect can_come_off
   }
+}
+
+test "suspects that miss nothing come first, and otherwise they're in the order of the recordings" (
+  seed: u64,
+  topics: [Topic; 3],
+) {
+  set_time_limit(120s)
+  var rng = random.new(seed)
+  library = invent_library(edit rng)
+  wanted = library.recordings[rng.below(library.recordings.size)]
+  var browser = Browser(topics.map(topic => fact(wanted, topic))), expected = List<Row>()
+  for missed in [0, 1] {
+    for row in browser.rows(library) {
+      :link(Link { entry: :recording(id), .. }) = row else panic("this shelf has only recordings")
+      if model_misses(library.recordings[id], browser.heard) == missed { expected.push(row) }
+    }
+  }
+
+  browser.open_shelf(:suspects)
+  expect browser.rows(library) == expected
 }

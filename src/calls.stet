@@ -71,6 +71,9 @@ pub fn Call.notes(self) -> List<Detail?> {
   })
 }
 
+// The details that are in the notes.
+pub fn Call.heard(self) -> List<Detail> { @notes().filter_map(note => note) }
+
 pub fn Call.ask(edit self, slot: Slot) {
   claim @request == old @request and @listeners() <= (old self).listeners()
   claim if (old self).can_ask(slot) {

@@ -88,7 +88,9 @@ fn shelf_tabs(current: Shelf, row_count: Size) -> List<Run> {
 fn filter_line(library: Library, browser: Browser) {
   notes = browser.filters.map(filter => filter.note(library))
   chosen = if notes.is_empty() { run("none", muted) } else { run(notes.join(" + "), accent) }
-  ui.styled_text([run("Filters: ", muted), chosen])
+  is_ignored = browser.here.page == :shelf(:suspects) and not notes.is_empty()
+  aside = run(if is_ignored { " (not applied here)" } else { "" }, muted)
+  ui.styled_text([run("Filters: ", muted), chosen, aside])
 }
 
 fn list_row(desk: Desk, row: Row) {
@@ -131,16 +133,9 @@ fn column_titles(page: Page) {
 fn columns(page: Page, marks: [Run], relation: Str, name: Run, years: Run, summary: Run) {
   ui.styled_text(marks, wraps: false, width: :fixed(6))
   if page is :entry(_) { ui.label(relation, style: muted, width: :fixed(9)) }
-  ui.styled_text(
-    [name],
-    wraps: false,
-    width: :fixed(if page == :shelf(:recordings) { 21 } else { 25 }),
-  )
-  ui.styled_text(
-    [years],
-    wraps: false,
-    width: :fixed(if page == :shelf(:recordings) { 4 } else { 7 }),
-  )
+  has_only_recordings = page is :shelf(:recordings | :suspects)
+  ui.styled_text([name], wraps: false, width: :fixed(if has_only_recordings { 21 } else { 25 }))
+  ui.styled_text([years], wraps: false, width: :fixed(if has_only_recordings { 4 } else { 7 }))
   ui.styled_text([summary], wraps: false, width: :fill)
 }
 

@@ -33,7 +33,8 @@ test "Tab goes round the shelves" {
   var player = Player(1)
   expect player.types("").contains("Recordings ({player.app.show.library.recordings.size})")
   expect player.types("\t").contains("Artists ({player.app.show.library.artists.size})")
-  expect player.types("\t\t\t").contains("Recordings (")
+  expect player.types("\t\t\t").contains("Suspects (")
+  expect player.types("\t").contains("Recordings (")
 }
 
 test "Enter follows links, and Left comes back" {
@@ -226,6 +227,7 @@ const any_keys: List<Str> = [
   "y",
   "f",
   "c",
+  "s",
   "/",
   "?",
   "e",
@@ -379,6 +381,7 @@ const routes: List<Text> = [
   "123\r\r",
   "\t\t\r",
   "\t\t\t\r",
+  "123s",
   "123f",
   "f\r",
   "/Blue" + down,
@@ -561,6 +564,7 @@ test "on every kind of page, p offers the highlighted recording, else the open o
     ("\r\t", "Artists ("),
     ("\r\t\t", "Albums ("),
     ("\r\t\t\t", "Singers ("),
+    ("\rs", "Suspects ("),
     ("123\r", "Recording: "),
     ("123\r/Canary\r\r", "Recording: "),
     ("123\r\r", "Artist: "),
@@ -590,5 +594,59 @@ test "on every kind of page, p offers the highlighted recording, else the open o
     }
 
     _ = player.types("n" + down)
+  }
+}
+
+// The title and year in each row of a shelf of recordings.
+fn listed(screen: Str) -> List<Text> {
+  (_, some(rows)) = screen.cut_text(" Year Notes") else panic("it isn't a shelf of recordings")
+  rows.lines().filter(line => line.contains(" · ")).map(line => {
+    Text.from_chars(line.char_list()[9..35]).words().list().join(" ")
+  })
+}
+
+test "s lists the suspects whatever the filters, and changing a filter shows the recordings" {
+  var player = Player(1)
+  screen = player.types("123s")
+  expect screen.contains("Suspects (10)") and screen.contains("from 1970 (not applied here)")
+  suspects = listed(screen)
+  expect suspects[..2] == ["Canary Blues 1970", "Canary Blues 1967"]
+  expect suspects[2..].map(row => "{row.cut_last(' ').0}") == [
+    "Derby Lullaby", "Lonesome Glove", "Lonesome Pithead", "Lonesome Rocket", "One More Canary",
+    "One More Jackpot", "Sunday Miner", "Sweet Miner",
+  ]
+
+  after = player.types("3")
+  expect after.contains("Recordings (")
+  expect after.contains("Filters: about a coal mine + green sleeve  ")
+}
+
+test "every way of setting or clearing a filter leads from the suspects to the recordings" {
+  var player = Player(1)
+  _ = player.types("1s" + each("", "\r"))
+  expect player.types(each("1", "2", "c", "f\r\r", "f\r" + down + "\r")).contains("Recordings (")
+  expect player.types("\t").contains("Artists (")
+}
+
+test "a search narrows the suspects" {
+  var player = Player(1)
+  screen = player.types("s/lonesome")
+  expect screen.contains("Suspects (3)") and listed(screen).size == 3
+}
+
+test "the wanted record is always a suspect, and in the end the only one" (seed: u64) {
+  set_time_limit(120s)
+  var player = Player(seed)
+  for turn in 0..caller_count {
+    library = player.app.show.library
+    wanted = Entry.recording(player.answer())
+    for keys in ["", "6y", "4y", "5y"][..turn % 4 + 1] + ["gy"] {
+      _ = player.types(keys + "s")
+      rows = player.app.browser.rows(library.value)
+      expect rows.any(row => row is :link(link) and link.entry == wanted)
+    }
+
+    expect player.types("").contains("Suspects (1)")
+    _ = player.types("n")
   }
 }
