@@ -222,13 +222,13 @@ fn App.accept(edit self, offer: Offer) {
   }
 
   @show.make(move)
-  @browser.hear(@show.call().heard())
+  @browser.hear(@show.library.value, @show.call().heard())
   @latest = move
   @mode = :browsing
 
   // Once a call is over, the record is laid open, so that its links can be followed.
   if @show.call().status != :waiting {
-    @browser.open(:entry(:recording(@show.call().request.answer)))
+    @browser.open(@show.library.value, :entry(:recording(@show.call().request.answer)))
   }
 }
 
@@ -250,10 +250,10 @@ fn App.press_browsing(edit self, key: Key) -> Bool {
 
   match key {
     :enter | :right => @browser.follow(@show.library.value)
-    :escape | :left | :backspace => @browser.go_back()
+    :escape | :left | :backspace => @browser.go_back(@show.library.value)
     :tab => @browser.open_shelf(Shelf.all[(Int(@browser.shelf) + 1) % Shelf.all.size])
     :char('s') => @browser.open_shelf(:suspects)
-    :char('f') => if @browser.here.page != :topics { @browser.open(:topics) }
+    :char('f') => if @browser.here.page != :topics { @browser.open(@show.library.value, :topics) }
     :char('c') => @browser.clear_filters()
     :char('/') => @mode = :searching
     else => return false

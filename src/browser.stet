@@ -21,9 +21,12 @@ pub type Row = link(Link) | topic(Topic) | value(Detail, Int) | any_value(Topic,
 
 pub data Visit { page: Page, selected: Size = 0, search: Text = "" }
 
+// A page to go back to, with the row that was selected. The suspects may have changed by then.
+pub data Bookmark { visit: Visit, row: Row? }
+
 pub type Browser {
   pub readonly here: Visit = Visit { page: :shelf(:recordings) },
-  pub readonly history: List<Visit> = [],
+  pub readonly history: List<Bookmark> = [],
   pub readonly shelf: Shelf = :recordings,
   pub readonly filters: List<Detail> = [],
   // The caller's details that have been heard, which decide who the suspects are.
@@ -152,13 +155,25 @@ pub fn Browser.recording_in_hand(self, library: Library) -> RecordingId? {
 
 pub fn Browser.select(edit self, row: Size) { @here.selected = row }
 
-pub fn Browser.hear(edit self, take heard: List<Detail>) { @heard = heard }
+// Selects this row wherever it now is, or else the first.
+fn Browser.reselect(edit self, library: Library, row: Row?) {
+  @here.selected = @rows(library).find_where(other => other == row) else 0
+}
+
+pub fn Browser.hear(edit self, library: Library, take heard: List<Detail>) {
+  row = @selected_row(library)
+  @heard = heard
+  @reselect(library, row)
+}
 
 pub fn Browser.search_for(edit self, take search: Text) {
   @here = Visit { page: @here.page, search }
 }
 
-pub fn Browser.open(edit self, page: Page) { @history.push(replace(edit @here, Visit { page })) }
+pub fn Browser.open(edit self, library: Library, page: Page) {
+  row = @selected_row(library)
+  @history.push(Bookmark { visit: replace(edit @here, Visit { page }), row })
+}
 
 pub fn Browser.follow(edit self, library: Library) {
   claim if (old self).selected_row(library) is some(:link(link)) {
@@ -167,17 +182,19 @@ pub fn Browser.follow(edit self, library: Library) {
 
   row = @selected_row(library) else return
   match row {
-    :link(link) => @open(:entry(link.entry))
-    :topic(topic) => @open(:values(topic))
+    :link(link) => @open(library, :entry(link.entry))
+    :topic(topic) => @open(library, :values(topic))
     :value(detail, _) => @set_filter(detail)
     :any_value(topic, _) => @drop_filter(topic)
   }
 }
 
 // Drops the search if there is one, or else returns to the page before.
-pub fn Browser.go_back(edit self) {
+pub fn Browser.go_back(edit self, library: Library) {
   if not @here.search.is_empty() { return @search_for("") }
-  if @history.pop() is some(visit) { @here = visit }
+  bookmark = @history.pop() else return
+  @here = bookmark.visit
+  @reselect(library, bookmark.row)
 }
 
 pub fn Browser.open_shelf(edit self, shelf: Shelf) {

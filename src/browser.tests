@@ -45,7 +45,7 @@ test "any value can be chosen as a filter, and each says how many it would leave
   library = small_library()
   var browser = Browser()
   browser.toggle_filter(:voice(:woman))
-  browser.open(:values(:year))
+  browser.open(library, :values(:year))
   expect browser.rows(library) == [:value(:year(1965), 2), :value(:year(1974), 1)]
   browser.select(1)
   browser.follow(library)
@@ -61,10 +61,10 @@ test "going back retraces links, and restores the selection and the search" {
   browser.follow(library)
   expect browser.here.page == :entry(:recording(beacon_cover))
   browser.follow(library)
-  browser.go_back()
-  browser.go_back()
+  browser.go_back(library)
+  browser.go_back(library)
   expect browser.here == start and names(browser).size == 2
-  for _ in 0..2 { browser.go_back() }
+  for _ in 0..2 { browser.go_back(library) }
 
   expect names(browser).size == 4
 }
@@ -72,7 +72,7 @@ test "going back retraces links, and restores the selection and the search" {
 test "on a recording's entry, a selected cover is in hand instead of it" {
   library = small_library()
   var browser = Browser()
-  browser.open(:entry(:recording(beacon)))
+  browser.open(library, :entry(:recording(beacon)))
   expect browser.recording_in_hand(library) == beacon
   browser.select(4)
   expect browser.recording_in_hand(library) == beacon_cover
@@ -119,7 +119,7 @@ test "every shelf and every count agrees with a plain search" (
   // The filters are all one recording's, so that something passes them.
   sample = library.recordings[rng.below(library.recordings.size)]
   wanted = library.recordings[rng.below(library.recordings.size)]
-  browser.hear(topics.map(topic => fact(wanted, topic)))
+  browser.hear(library, topics.map(topic => fact(wanted, topic)))
   for topic in topics {
     browser.toggle_filter(fact(sample, topic))
     for shelf in Shelf.all {
@@ -131,7 +131,7 @@ test "every shelf and every count agrees with a plain search" (
     }
   }
 
-  browser.open(:values(counted))
+  browser.open(library, :values(counted))
   others = browser.filters.filter(filter => filter.topic() != counted)
   var total = 0, rows = browser.rows(library)
   if browser.filters.any(filter => filter.topic() == counted) {
@@ -161,7 +161,7 @@ test "each row of a filter's page leaves what it says, and one takes just that f
 
   for filter in browser.filters {
     var page = copy browser, can_come_off = false
-    page.open(:values(filter.topic()))
+    page.open(library, :values(filter.topic()))
     for at, row in page.rows(library) {
       count = match row {
         :value(_, promised) | :any_value(_, promised) => promised

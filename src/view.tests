@@ -8,6 +8,7 @@ import ./library { RecordingId }
 const down = "\x1b[B"
 const left = "\x1b[D"
 const page_down = "\x1b[6~"
+const end = "\x1b[F"
 const ctrl_h = "\x08"
 
 type Player { app: App, session: ui.Session }
@@ -240,7 +241,7 @@ const any_keys: List<Str> = [
   left,
   "\x1b[A",
   page_down,
-  "\x1b[F",
+  end,
 ]
 
 test "each offer says what it is, and any key but y cancels it and does nothing else" {
@@ -648,5 +649,40 @@ test "the wanted record is always a suspect, and in the end the only one" (seed:
 
     expect player.types("").contains("Suspects (1)")
     _ = player.types("n")
+  }
+}
+
+fn Player.selection(edit self) -> Text { ui.highlighted_text(@frame()) }
+
+test "hearing more leaves the selection on its suspect, or on the first if that's gone" {
+  var player = Player(1)
+  expect listed(player.types("s" + end + "5y"))[..2] == ["Canary Blues 1967", "Canary Blues 1970"]
+  expect player.types("").contains("Suspects (5)") and player.selection().contains("Sweet Miner")
+  expect listed(player.types("\r4y" + left)) == ["Canary Blues 1967"]
+  expect player.selection().contains("Canary Blues")
+}
+
+test "the selection follows each suspect through any questions, on the list or away from it" (
+  seed: u64,
+  search: Bool,
+) {
+  set_time_limit(120s)
+  var start = Player(seed)
+  _ = start.types(if search { "s/e\r" } else { "s" })
+  library = start.app.show.library.value
+  for at, row in start.app.browser.rows(library) {
+    for (away, questions, back) in [
+      ("", "5y", ""),
+      ("\r", "4y", left),
+      ("\r\r", "6y5y", left + left),
+      ("f", "4ygy", left + left),
+    ] {
+      var player = Player { app: start.app, session: ui.Session.new((80, 24)) }
+      player.app.select(at)
+      _ = player.types(away + questions + back)
+      browser = player.app.browser
+      expect browser.here.page == :shelf(:suspects)
+      expect browser.here.selected == (browser.rows(library).find(row) else 0)
+    }
   }
 }
