@@ -4,6 +4,7 @@ import extra/tui { Event, Key }
 import ./browser { Browser, Shelf }
 import ./calls { Slot }
 import ./dialogue { Caller, cast }
+import ./library { RecordingId }
 import ./shows { Move, Show, caller_count, is_same_show, show_takes_move }
 
 // Whatever costs goodwill or ends the show is offered first, and done only if y is pressed.
@@ -18,6 +19,8 @@ pub type App {
   pub readonly mode: Mode = :help,
   // The player's latest move in this call, which is what the caller is responding to.
   pub readonly latest: Move? = none,
+  // The recordings that the player has ruled out in this call.
+  pub readonly crossed_off: List<RecordingId> = [],
   // Why the last key did nothing, if that isn't obvious.
   pub readonly notice: Text = "",
 }
@@ -185,6 +188,7 @@ fn App.press_on_air(edit self, key: Key) -> Bool {
   match key {
     :char(digit) if digit is '1'..='6' => @use_note(Int(digit) - Int('1'))
     :char('p') if is_waiting => @offer_to_play()
+    :char('x') if is_waiting => @toggle_crossing()
     :char('g') if is_waiting => @mode = :offering(:move(:let_go))
     :char('n') if not is_waiting => @move_on()
     :char('?') => @mode = :help
@@ -205,11 +209,27 @@ fn App.use_note(edit self, slot: Slot) {
   }
 }
 
-fn App.offer_to_play(edit self) {
+// The recording that p and x take. If there's none, or it's been played, the notice says so.
+fn App.take_recording(edit self) -> RecordingId? {
   match @browser.recording_in_hand(@show.library.value) {
     none => @notice = "Select a recording first."
     some(id) if not @show.call().can_play(id) => @notice = "You've already played that one."
-    some(id) => @mode = :offering(:move(:play(id)))
+    some(id) => return id
+  }
+
+  none
+}
+
+fn App.offer_to_play(edit self) {
+  if @take_recording() is some(id) { @mode = :offering(:move(:play(id))) }
+}
+
+fn App.toggle_crossing(edit self) {
+  id = @take_recording() else return
+  if @crossed_off.has(id) {
+    @crossed_off.retain(other => other != id)
+  } else {
+    @crossed_off.push(id)
   }
 }
 
@@ -243,6 +263,7 @@ fn App.move_on(edit self) {
   @show.take_next_call()
   @browser = Browser(@show.call().heard())
   @latest = none
+  @crossed_off.clear()
 }
 
 fn App.press_browsing(edit self, key: Key) -> Bool {

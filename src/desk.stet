@@ -6,6 +6,7 @@ import ./browser { Browser }
 import ./calls { Call, Slot, Status }
 import ./details { Detail, Topic }
 import ./dialogue { Caller, explanation, speech }
+import ./entries { Entry }
 import ./library { Library, RecordingId }
 import ./shows { Move, caller_count }
 
@@ -22,7 +23,8 @@ pub data Desk {
   caller: Caller,
   status: Status,
   goodwill: Int,
-  wrong_records: List<RecordingId>,
+  // The wrong records are among these, for good.
+  crossed_off: List<RecordingId>,
   latest: Move?,
   speech: Text,
   // What each detail is about is known before it's heard, since that's the question to ask.
@@ -66,13 +68,17 @@ pub fn Desk.new(app: App) -> Desk {
     caller: app.caller(),
     status: call.status,
     goodwill: call.goodwill,
-    wrong_records: call.wrong_records,
+    crossed_off: app.crossed_off + call.wrong_records,
     latest: app.latest,
     speech: speech(library.value, app.caller(), notes, call.status, app.latest),
     topics: call.request.details.map(detail => detail.topic()),
     notes,
     ending,
   }
+}
+
+pub fn Desk.is_crossed_off(self, entry: Entry) -> Bool {
+  entry is :recording(id) and @crossed_off.has(id)
 }
 
 // The two calls have had the same questions and wrong records, with the same result.
@@ -94,6 +100,7 @@ spec fn differ_only_in_secrets(one: App, other: App) -> Bool {
     and identical(one.browser, other.browser)
     and one.mode == other.mode
     and one.latest == other.latest
+    and one.crossed_off == other.crossed_off
     and one.notice == other.notice
     and call.status == :waiting
     and (every at in 0..caller_count { went_alike(one.show.calls[at], other.show.calls[at]) })

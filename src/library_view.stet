@@ -6,7 +6,7 @@ import ./desk { Desk }
 import ./details { fits }
 import ./entries { Entry }
 import ./library { Library }
-import ./palette { accent, bad, good, key_cap, muted, run }
+import ./palette { accent, bad, good, key_cap, muted, run, strong }
 
 // Returns the row that's now selected.
 pub fn library_panel(desk: Desk) -> Size {
@@ -14,8 +14,8 @@ pub fn library_panel(desk: Desk) -> Size {
   browser = desk.browser
   rows = browser.rows(library.value)
   var selected = browser.here.selected
-  ui.panel(title(library.value, browser.here.page), height: :fill, padding: (1, 0), () => {
-    heading(desk, rows.size)
+  ui.panel(title(desk), height: :fill, padding: (1, 0), () => {
+    heading(desk, rows)
     if desk.mode == :searching or not browser.here.search.is_empty() {
       cursor = if desk.mode == :searching { "_" } else { "" }
       ui.styled_text(
@@ -37,10 +37,13 @@ pub fn library_panel(desk: Desk) -> Size {
   selected
 }
 
-fn title(library: Library, page: Page) -> Text {
-  match page {
+fn title(desk: Desk) -> Text {
+  match desk.browser.here.page {
     :shelf(_) => "Library"
-    :entry(entry) => "{kind(entry)}: {entry.title(library)}"
+    :entry(entry) => {
+      aside = if desk.is_crossed_off(entry) { " (crossed off)" } else { "" }
+      "{kind(entry)}: {entry.title(desk.library.value)}{aside}"
+    }
     :topics => "Filter"
     :values(topic) => "Filter by {topic.name}"
   }
@@ -53,12 +56,18 @@ table kind(entry: Entry) -> Str {
   :person(_)    => "Musician"
 }
 
-fn heading(desk: Desk, row_count: Size) {
+fn heading(desk: Desk, rows: [Row]) {
   library = desk.library.value
   browser = desk.browser
   match browser.here.page {
     :shelf(current) => {
-      ui.styled_text(shelf_tabs(current, row_count), wraps: false)
+      var tabs = shelf_tabs(current, rows.size)
+      if current == :suspects {
+        crossed = rows.count(row => row is :link(link) and desk.is_crossed_off(link.entry))
+        tabs.push(run("{crossed} crossed off"))
+      }
+
+      ui.styled_text(tabs, wraps: false)
       filter_line(library, browser)
     }
     :entry(entry) => ui.row(gap: 1, () => {
@@ -97,8 +106,12 @@ fn list_row(desk: Desk, row: Row) {
   library = desk.library.value
   ui.row(gap: 1, () => match row {
     :link(link) => {
-      is_spent = link.entry is :recording(id) and desk.wrong_records.has(id)
-      name = run(link.entry.title(library), Style { bold: not is_spent, strike: is_spent })
+      name = if desk.is_crossed_off(link.entry) {
+        run("⊘ {link.entry.title(library)}", Style { strike: true })
+      } else {
+        run(link.entry.title(library), strong)
+      }
+
       columns(
         desk.browser.here.page,
         marks(desk, link.entry),

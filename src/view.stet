@@ -106,7 +106,10 @@ fn offer_text(desk: Desk, offer: Offer) -> Text {
     :move(:play(id)) => {
       recording = library.recordings[id]
       artist = library.artists[recording.artist]
-      "Play {recording.title} by {artist.name}? If wrong, {wrong_record_cost} ♥."
+
+      // One line often hasn't room for both.
+      reminder = if desk.is_crossed_off(:recording(id)) { "\nYou crossed it off." } else { "" }
+      "Play {recording.title} by {artist.name}? If wrong, {wrong_record_cost} ♥.{reminder}"
     }
     :move(:let_go) => "Give up on {desk.caller.title}, and lose {listeners_lost} listeners?"
     :quit => "Leave the show?"
