@@ -236,7 +236,7 @@ spec fn leads_to(links: [Link], entry: Entry) -> Bool {
   any link in links { link.entry == entry }
 }
 
-spec fn entry_of(source: Source) -> Entry {
+pub spec fn entry_of(source: Source) -> Entry {
   match source {
     :other_version(id) | :next_track(id) => :recording(id)
     :former_band(id) => :artist(id)

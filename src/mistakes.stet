@@ -52,7 +52,7 @@ pub spec fn comes_from_link(library: Library, id: RecordingId, mistake: Mistake)
   }
 }
 
-spec fn are_side_by_side(tracks: [RecordingId], one: RecordingId, other: RecordingId) -> Bool {
+pub spec fn are_side_by_side(tracks: [RecordingId], one: RecordingId, other: RecordingId) -> Bool {
   any at in 1..tracks.size {
     (tracks[at - 1] == one and tracks[at] == other)
       or (tracks[at - 1] == other and tracks[at] == one)
