@@ -7,9 +7,13 @@ pub const full_goodwill = 5
 pub const question_cost = 1
 pub const wrong_record_cost = 2
 pub const listeners_per_goodwill = 200
+pub const mixup_bonus = 200
 pub const listeners_lost = 100
 
 pub type Status = waiting | delighted | hung_up | let_go
+
+// What the player had named as the mix-up when they played the right record.
+pub type Naming = nothing | right | wrong
 
 // The position of a detail in a request.
 pub type Slot = Int where 0 <= it < detail_count
@@ -21,6 +25,7 @@ pub type Call {
   pub readonly wrong_records: List<RecordingId> = [],
   pub readonly goodwill: Int = full_goodwill,
   pub readonly status: Status = :waiting,
+  pub readonly naming: Naming = :nothing,
 }
   // Goodwill goes only on questions and wrong records, and a caller hangs up just when it's gone.
   claim @goodwill
@@ -35,6 +40,9 @@ pub type Call {
 
   // However many questions are asked, there's goodwill left to win listeners with.
   claim if @wrong_records.is_empty() { @goodwill > 0 }
+
+  // Only the right record brings a verdict on the mix-up.
+  claim if @status != :delighted { @naming == :nothing }
 
   // Once a call is over, nothing changes it.
   claim every method {
@@ -92,11 +100,11 @@ pub fn Call.ask(edit self, slot: Slot) {
   if @goodwill == 0 { @status = :hung_up }
 }
 
-pub fn Call.play(edit self, id: RecordingId) {
+pub fn Call.play(edit self, id: RecordingId, naming: Naming = :nothing) {
   claim @request == old @request
   claim if id != @request.answer { @listeners() <= (old self).listeners() }
   claim if old @status == :waiting and id == @request.answer {
-    @status == :delighted and @goodwill == old @goodwill and @listeners() > 0
+    @status == :delighted and @goodwill == old @goodwill and @naming == naming and @listeners() > 0
   } else if (old self).can_play(id) {
     @status != :delighted and @goodwill == max(old @goodwill - wrong_record_cost, 0)
   } else {
@@ -106,6 +114,7 @@ pub fn Call.play(edit self, id: RecordingId) {
   if not @can_play(id) { return }
   if id == @request.answer {
     @status = :delighted
+    @naming = naming
     return
   }
 
@@ -125,7 +134,8 @@ pub fn Call.let_go(edit self) {
 pub fn Call.listeners(self) -> Int {
   match @status {
     :waiting => 0
-    :delighted => @goodwill * listeners_per_goodwill
+    :delighted =>
+      @goodwill * listeners_per_goodwill + (if @naming == :right { mixup_bonus } else { 0 })
     :hung_up | :let_go => -listeners_lost
   }
 }

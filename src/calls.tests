@@ -54,3 +54,20 @@ test "letting a caller go loses listeners, but can't undo a success" {
   pleased.let_go()
   expect dropped.listeners() == -100 and pleased.listeners() == 1000
 }
+
+test "a right mix-up adds 200 to the right record, once, and a wrong one costs nothing" {
+  (naming, listeners) = each((Naming.right, 800), (Naming.wrong, 600), (Naming.nothing, 600))
+  var call = Call(cover_request())
+  call.play(beacon, :right)
+  expect call.listeners() == 0 and call.naming == :nothing
+  call.play(beacon_cover, naming)
+  call.play(beacon_cover, :right)
+  expect call.listeners() == listeners
+}
+
+test "a lost caller gives no bonus" {
+  var call = Call(cover_request())
+  for id in [beacon, boxcar, jalopy, beacon_cover] { call.play(id, :right) }
+
+  expect call.listeners() == -100 and call.naming == :nothing
+}

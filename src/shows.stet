@@ -1,14 +1,17 @@
 // One night's show: the library, the callers in turn, and the listener tally.
 import random { Rng }
-import ./calls { Call, Slot, full_goodwill, listeners_per_goodwill }
+import ./calls { Call, Naming, Slot, full_goodwill, listeners_per_goodwill, mixup_bonus }
 import ./discography { invent_library }
+import ./entries { Entry }
 import ./library { Library, RecordingId }
 import ./mistakes { Mixup }
+import ./mixups { explains, is_right_mixup }
 import ./requests { Request, compose, is_fair, opening_count }
 
 pub const caller_count = 8
 pub const opening_listeners = 1000
-pub const best_tally = opening_listeners + caller_count * full_goodwill * listeners_per_goodwill
+const best_call = full_goodwill * listeners_per_goodwill + mixup_bonus
+pub const best_tally = opening_listeners + caller_count * best_call
 
 // What the player can do to the current call.
 pub type Move = ask(Slot) | play(RecordingId) | let_go
@@ -67,6 +70,12 @@ pub spec fn show_takes_move(before: Show, move: Move, after: Show) -> Bool {
     and every at in 0..caller_count { at == before.current or after.calls[at] == before.calls[at] }
 }
 
+// The call's verdict is the true one on the mix-up that was named.
+pub spec fn judges(library: Library, call: Call, named: Entry?) -> Bool {
+  entry = named else return call.naming == :nothing
+  call.naming == if explains(library, call.request, entry) { Naming.right } else { Naming.wrong }
+}
+
 // It uses no port, so the seed is all that the show can depend on.
 pub fn Show.new(seed: u64) -> Show uses nothing {
   claim result.seed == seed and result.current == 0
@@ -119,7 +128,10 @@ pub fn Show.is_last_call(self) -> Bool { @current == caller_count - 1 }
 spec fn worth(call: Call) -> Int {
   match call.status {
     :waiting => 0
-    :delighted => 200 * (5 - call.asked.size - 2 * call.wrong_records.size)
+    :delighted => {
+      bonus = if call.naming == :right { 200 } else { 0 }
+      200 * (5 - call.asked.size - 2 * call.wrong_records.size) + bonus
+    }
     :hung_up | :let_go => -100
   }
 }
@@ -133,8 +145,12 @@ pub fn Show.listeners(self) -> Int {
   opening_listeners + @calls.sum(call => call.listeners())
 }
 
-pub fn Show.make(edit self, move: Move) {
+// `named` is the player's mix-up, which counts only if this move plays the right record.
+pub fn Show.make(edit self, move: Move, named: Entry? = none) {
   claim show_takes_move(old self, move, self)
+  claim if (old self).call().status == :waiting and @call().status == :delighted {
+    judges(@library.value, @call(), named)
+  }
 
   // Nothing but the right record raises the tally.
   claim if move != :play((old self).call().request.answer) {
@@ -147,12 +163,18 @@ pub fn Show.make(edit self, move: Move) {
     @listeners() > (old self).listeners()
   }
 
+  naming = @judge(named)
   edit call = @calls[@current]
   match move {
     :ask(slot) => call.ask(slot)
-    :play(id) => call.play(id)
+    :play(id) => call.play(id, naming)
     :let_go => call.let_go()
   }
+}
+
+fn Show.judge(self, named: Entry?) -> Naming {
+  entry = named else return :nothing
+  if is_right_mixup(@library.value, @call().request, entry) { :right } else { :wrong }
 }
 
 // Takes the next call, if this one is over and there's another.

@@ -88,3 +88,21 @@ test "seed 1 gives the show that it always has" {
     "One More Jackpot", "One More Ghost", "Hey, Tightrope!",
   ]
 }
+
+test "naming what each caller had in mind makes a perfect show" (seed: u64) {
+  var show = Show(seed)
+  for _ in 0..caller_count {
+    request = copy show.call().request
+    named: Entry = match request.mistake.source {
+      :other_version(id) | :next_track(id) => :recording(id)
+      :former_band(id) => :artist(id)
+      :other_singer(id) => :person(id)
+      :reissue(id) => :album(id)
+    }
+
+    show.make(:play(request.answer), named)
+    show.take_next_call()
+  }
+
+  expect show.listeners() == 10_600 and best_tally == 10_600
+}
