@@ -4,6 +4,7 @@ import extra/tui { Event, Key }
 import ./browser { Browser, Shelf }
 import ./calls { Slot }
 import ./dialogue { Caller, cast }
+import ./entries { Entry }
 import ./library { RecordingId }
 import ./shows { Move, Show, caller_count, is_same_show, show_takes_move }
 
@@ -21,6 +22,8 @@ pub type App {
   pub readonly latest: Move? = none,
   // The recordings that the player has ruled out in this call.
   pub readonly crossed_off: List<RecordingId> = [],
+  // What the player says that the caller is thinking of. It isn't judged until the call is won.
+  pub readonly named: Entry? = none,
   // Why the last key did nothing, if that isn't obvious.
   pub readonly notice: Text = "",
 }
@@ -189,6 +192,7 @@ fn App.press_on_air(edit self, key: Key) -> Bool {
     :char(digit) if digit is '1'..='6' => @use_note(Int(digit) - Int('1'))
     :char('p') if is_waiting => @offer_to_play()
     :char('x') if is_waiting => @toggle_crossing()
+    :char('m') if is_waiting => @toggle_mixup()
     :char('g') if is_waiting => @mode = :offering(:move(:let_go))
     :char('n') if not is_waiting => @move_on()
     :char('?') => @mode = :help
@@ -233,6 +237,13 @@ fn App.toggle_crossing(edit self) {
   }
 }
 
+fn App.toggle_mixup(edit self) {
+  match @browser.selected_row(@show.library.value) {
+    some(:link(link)) => @named = if @named == link.entry { none } else { link.entry }
+    else => @notice = "Select an entry first."
+  }
+}
+
 fn App.accept(edit self, offer: Offer) {
   proved require @mode == :offering(offer)
 
@@ -241,7 +252,7 @@ fn App.accept(edit self, offer: Offer) {
     return
   }
 
-  @show.make(move)
+  @show.make(move, @named)
   @browser.hear(@show.library.value, @show.call().heard())
   @latest = move
   @mode = :browsing
@@ -264,6 +275,7 @@ fn App.move_on(edit self) {
   @browser = Browser(@show.call().heard())
   @latest = none
   @crossed_off.clear()
+  @named = none
 }
 
 fn App.press_browsing(edit self, key: Key) -> Bool {

@@ -1,9 +1,11 @@
 // Draws the call: what's being said, the caller's goodwill, and the host's notes of the details.
 import extra/term_ui as ui
 import extra/tui { Run, Style }
-import ./calls { Slot, full_goodwill }
+import ./calls { Slot, full_goodwill, mixup_bonus }
 import ./desk { Desk }
 import ./dialogue { question, sung_line }
+import ./entries { Entry, kind }
+import ./library { Library }
 import ./palette { accent, bad, good, key_cap, muted, plain, run }
 import ./requests { detail_count, opening_count }
 
@@ -23,6 +25,8 @@ pub fn call_panel(desk: Desk) {
       ui.column(width: :fill, () => for slot in 0..opening_count { note(desk, slot) })
       ui.column(width: :fill, () => for slot in opening_count..detail_count { note(desk, slot) })
     })
+
+    if desk.named is some(entry) { mixup_line(desk, entry) }
   })
 }
 
@@ -65,4 +69,20 @@ fn note(desk: Desk, slot: Slot) {
 
   is_exposed = desk.ending?.wrong_detail == detail
   ui.styled_text([number, box, run(if is_exposed { " ✗" } else { "" }, bad)], wraps: false)
+}
+
+fn mixup_line(desk: Desk, entry: Entry) {
+  lead_in = match desk.ending?.naming {
+    none => run("Your mix-up: ", accent)
+    some(:right) => run("Mix-up named: +{mixup_bonus} for ", good)
+    some(:wrong) => run("Not the mix-up: ", bad)
+    some(:nothing) => return  // The caller was lost.
+  }
+
+  ui.styled_text([lead_in, run(full_name(desk.library.value, entry))])
+}
+
+fn full_name(library: Library, entry: Entry) -> Text {
+  act = if entry is :recording(id) { " by {id.artist.name}" } else { "" }
+  "{entry.title(library)}{act} ({kind(entry).lower_ascii()})"
 }

@@ -3,7 +3,7 @@
 import extra/tui { Key }
 import ./app { App, Mode }
 import ./browser { Browser }
-import ./calls { Call, Slot, Status }
+import ./calls { Call, Naming, Slot, Status }
 import ./details { Detail, Topic }
 import ./dialogue { Caller, explanation, speech }
 import ./entries { Entry }
@@ -11,7 +11,7 @@ import ./library { Library, RecordingId }
 import ./shows { Move, caller_count }
 
 // What comes out once a call is over.
-pub data Ending { listeners: Int, explanation: Text, wrong_detail: Detail }
+pub data Ending { listeners: Int, explanation: Text, wrong_detail: Detail, naming: Naming }
 
 pub data Desk {
   library: Frozen<Library>,
@@ -25,6 +25,7 @@ pub data Desk {
   goodwill: Int,
   // The wrong records are among these, for good.
   crossed_off: List<RecordingId>,
+  named: Entry?,
   latest: Move?,
   speech: Text,
   // What each detail is about is known before it's heard, since that's the question to ask.
@@ -55,6 +56,7 @@ pub fn Desk.new(app: App) -> Desk {
       listeners: call.listeners(),
       explanation: explanation(library.value, app.caller(), call.request),
       wrong_detail: call.request.mistake.detail,
+      naming: call.naming,
     }
   }
 
@@ -69,6 +71,7 @@ pub fn Desk.new(app: App) -> Desk {
     status: call.status,
     goodwill: call.goodwill,
     crossed_off: app.crossed_off + call.wrong_records,
+    named: app.named,
     latest: app.latest,
     speech: speech(library.value, app.caller(), notes, call.status, app.latest),
     topics: call.request.details.map(detail => detail.topic()),
@@ -86,6 +89,7 @@ spec fn went_alike(one: Call, other: Call) -> Bool {
   one.asked == other.asked
     and one.wrong_records == other.wrong_records
     and one.status == other.status
+    and one.naming == other.naming
 }
 
 // Two games with a caller on the line, in which the player has done and heard the same. They may
@@ -101,6 +105,7 @@ spec fn differ_only_in_secrets(one: App, other: App) -> Bool {
     and one.mode == other.mode
     and one.latest == other.latest
     and one.crossed_off == other.crossed_off
+    and one.named == other.named
     and one.notice == other.notice
     and call.status == :waiting
     and (every at in 0..caller_count { went_alike(one.show.calls[at], other.show.calls[at]) })

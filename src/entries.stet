@@ -20,6 +20,13 @@ pub fn Entry.title(self, library: Library) -> Str {
   }
 }
 
+pub table kind(entry: Entry) -> Str {
+  :recording(_) => "Recording"
+  :artist(_)    => "Artist"
+  :album(_)     => "Album"
+  :person(_)    => "Musician"
+}
+
 // What the entry says, in the form that a caller's details take.
 fn Entry.facts(self, library: Library) -> List<Detail> {
   match self {

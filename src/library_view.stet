@@ -4,7 +4,7 @@ import extra/tui { Run, Style }
 import ./browser { Browser, Page, Row, Shelf }
 import ./desk { Desk }
 import ./details { fits }
-import ./entries { Entry }
+import ./entries { Entry, kind }
 import ./library { Library }
 import ./palette { accent, bad, good, key_cap, muted, run, strong }
 
@@ -47,13 +47,6 @@ fn title(desk: Desk) -> Text {
     :topics => "Filter"
     :values(topic) => "Filter by {topic.name}"
   }
-}
-
-table kind(entry: Entry) -> Str {
-  :recording(_) => "Recording"
-  :artist(_)    => "Artist"
-  :album(_)     => "Album"
-  :person(_)    => "Musician"
 }
 
 fn heading(desk: Desk, rows: [Row]) {

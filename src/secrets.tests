@@ -74,7 +74,7 @@ fn would_tell(app: App, twin: App) -> Bool {
 }
 
 // Things to type, with a space between them. A move that one offers is accepted if it won't tell.
-const actions = "1 2 3 4 5 6 p g x qn f\r c /e\r ?\r \t \r \x1b \x1b[B"
+const actions = "1 2 3 4 5 6 p g x m qn f\r c /e\r ?\r \t \r \x1b \x1b[B"
 
 // Returns how many of the callers had a twin to be compared with.
 fn compare_screens(seed: u64) -> Int {
@@ -89,7 +89,8 @@ fn compare_screens(seed: u64) -> Int {
       lead_in.clear()
 
       // Filtering by each pair of the opening details brings both answers into view.
-      for keys in ["12", "23", "12", "s", "c1"][..] + rng.sample(actions.split(' ').list(), 6) {
+      for keys in ["12", "23", "12", "s", "mx\x1b[Bmx", "c1"][..]
+          + rng.sample(actions.split(' ').list(), 6) {
         expect game.types(keys) == twin.types(keys)
         if game.app.mode is :offering(_) {
           reply = if would_tell(game.app, twin.app) { "n" } else { "y" }

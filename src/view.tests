@@ -230,6 +230,7 @@ const any_keys: List<Str> = [
   "c",
   "s",
   "x",
+  "m",
   "/",
   "?",
   "e",
@@ -385,6 +386,8 @@ const routes: List<Text> = [
   "\t\t\t\r",
   "123s",
   "sxp",
+  "sm",
+  "sm" + down + "py",
   "123f",
   "f\r",
   "/Blue" + down,
@@ -764,4 +767,95 @@ test "once a call is over x does nothing, and the next starts with nothing cross
   before = player.app
   expect player.types("x") == ended and player.app == before
   expect not player.types("n").contains("⊘") and player.app.crossed_off.is_empty()
+}
+
+test "a right mix-up wins 200 more, even if it's a wrong record and the right one is crossed off" {
+  var player = Player(1)
+  expect player.types("spy").contains("♥♥♥♡♡")
+  named = "Canary Blues by The Paper Badgers (recording)"
+  expect player.types("m").contains("Your mix-up: {named}")
+  expect player.types(down + "xp").contains("You crossed it off.")
+  screen = player.types("y")
+  expect screen.contains("+800 listeners") and screen.contains("1,800 listeners")
+  expect screen.contains("Mix-up named: +200 for {named}")
+  expect not player.types("n").contains("ix-up") and player.app.named is none
+}
+
+test "m again withdraws the mix-up, and once the call is over m and x do nothing" {
+  var player = Player(1)
+  before = player.types("s")
+  expect player.types("mm") == before
+  screen = player.types(down + "py")
+  expect screen.contains("2,000 listeners") and not screen.contains("ix-up")
+
+  on_cover = player.types(down.repeat(3))
+  expect player.selection().contains("The Paper Badgers")
+  ended = player.app
+  for key in ["m", "x"] { expect player.types(key) == on_cover and player.app == ended }
+}
+
+test "an entry that only has a ✓ isn't the mix-up, and that costs nothing" {
+  var player = Player(1)
+  expect player.types("s\r" + down + down + "m").contains("Your mix-up: Private Mercies (album)")
+  expect player.selection().contains("·✓✓")
+  screen = player.types(down + "py")
+  expect screen.contains("Not the mix-up") and screen.contains("2,000 listeners")
+  expect player.types("m") == screen
+}
+
+test "m on another entry replaces the mix-up, which stays in view wherever the player goes" {
+  var player = Player(1)
+  expect player.types("sm\rm").contains("Your mix-up: The Paper Badgers (artist)")
+  _ = player.types(down + "m")
+  for keys in ["", "\t", "f", "\r", "1", "/a", "\r4", "y", "cpy", "?\r"] {
+    expect player.types(keys).contains("Your mix-up: Desmond Osei (musician)")
+  }
+}
+
+test "with no entry selected, m says so and leaves the mix-up as it was" {
+  var player = Player(1)
+  _ = player.types(each("", "m"))
+  before = player.app.named
+  expect player.types(each("f", "f\r", "\r/zz\r") + "m").contains("Select an entry first.")
+  expect player.app.named == before
+}
+
+test "s, x and m are just letters in a search" {
+  var player = Player(1)
+  screen = player.types("fm" + left + "/sxm")
+  expect screen.contains("Name has: sxm_") and screen.contains("Recordings (0)")
+  expect player.app.crossed_off.is_empty() and player.app.named is none
+}
+
+test "a lost caller gives no bonus, and no verdict on the mix-up" {
+  var player = Player(1)
+  screen = player.types("sm" + each("gy", "py" + end + "py4y"))
+  expect screen.contains("-100 listeners") and screen.contains(" 900 listeners")
+  expect not screen.contains("ix-up")
+}
+
+// Finds an entry by its name on the shelf that `tabs` lead to from Suspects, and names it.
+fn Player.names(edit self, tabs: Size, name: Str, notes: Str = "") -> Text {
+  _ = @types("s" + "\t".repeat(tabs) + "/{name}\r")
+  for _ in @app.browser.rows(@app.show.library.value) {
+    if @selection().contains(notes) { return @types("m") }
+    _ = @types(down)
+  }
+
+  panic("{name} isn't on that shelf")
+}
+
+fn Player.plays_answer(edit self) -> Text {
+  _ = @types("s")
+  _ = @cues(@answer())
+  @types("y")
+}
+
+test "any version that has the wrong detail is right, whichever the caller had in mind" {
+  var player = Player(6)
+  expect player.types("").contains("Tomasz")
+  _ = player.names(1, "Nobody's Jackpot", each("The Copper Umbrellas", "The Plastic Postmen"))
+  screen = player.plays_answer()
+  expect screen.contains("It was Nobody's Jackpot by Maxine Barrow")
+  expect screen.contains("Mix-up named: +200") and screen.contains("2,200 listeners")
 }
