@@ -97,6 +97,7 @@ pub fn tally_card(app: App) {
             align: :right,
             width: :fixed(6),
           )
+          if call.naming == :right { ui.label("★ bonus", style: accent) }
         })
       }
     )

@@ -859,3 +859,35 @@ test "any version that has the wrong detail is right, whichever the caller had i
   expect screen.contains("It was Nobody's Jackpot by Maxine Barrow")
   expect screen.contains("Mix-up named: +200") and screen.contains("2,200 listeners")
 }
+
+test "the closing tally shows which calls won the bonus" {
+  var player = Player(1)
+  calls: List<(Size, Str, Str, Str, Str)> = [
+    (1, "Canary Blues", "The Paper Badgers", "", "2,200"),
+    (2, "The Electric Strangers", "", "4y", "3,200"),
+    (4, "Vera Emmet", "", "", "4,200"),
+    (1, "One More Ghost", "The Marble Arrows", "gy", "4,100"),
+    (0, "", "", "", "5,100"),
+    (4, "Yvonne Tandy", "", "", "6,300"),
+    (3, "Simply Sleepy Orchids", "", "", "7,500"),
+    (1, "Hey, Tightrope!", "Ray Lacey", "", "8,700"),
+  ]
+  for (tabs, name, act, keys, listeners) in calls {
+    if name != "" {
+      expect player.names(tabs, name, act).contains("Your mix-up: {name}")
+    }
+
+    _ = player.types(keys)
+    if keys != "gy" { _ = player.plays_answer() }
+    expect player.types("n").contains(" {listeners} listeners")
+  }
+
+  screen = player.types("")
+  expect screen.lines()
+      .filter(line => line.contains("★ bonus"))
+      .map(line => "{line.words().get(1) else ""}")
+    == ["Walter", "Hamish", "Priya", "Bev", "Sid"]
+  expect screen.contains("A perfect show ends with 10,600.") and not screen.contains("…")
+  expect screen.contains("Listener tally: 8,700")
+    and screen.contains("The breakfast show is yours.")
+}

@@ -48,6 +48,10 @@ PASTE = "\x1b[200~Canary Bluesx\r\n\x1b[201~"
 code, output = play("1", "\r123/" + PASTE + "\x08\r\r" + DOWN * 3 + "pyqy")
 assert code == 0 and "Listener tally: 2,000." in output, output[-500:]
 
+# The same call from the Suspects shelf: name the cover, cross it off, and play the original.
+code, output = play("1", "\rsmx" + DOWN + "pyn" + "gyn" * 7 + "q")
+assert code == 0 and "Listener tally: 1,500." in output, output[-500:]
+
 largest = str(2**64 - 1)
 code, output = play(largest, "\r" + "4y5y6ygyn" * 8 + "q")
 assert code == 0 and f"Listener tally: 200. For the same show, use --seed {largest}" in output
