@@ -3,7 +3,8 @@ import extra/term_ui as ui
 import ./app { App }
 import ./call_view { hearts }
 import ./calls {
-  Status, full_goodwill, listeners_lost, listeners_per_goodwill, question_cost, wrong_record_cost,
+  Status, full_goodwill, listeners_lost, listeners_per_goodwill, mixup_bonus, question_cost,
+  wrong_record_cost,
 }
 import ./palette { accent, bad, good, key_cap, muted, run, strong }
 import ./shows { best_tally, opening_listeners }
@@ -13,9 +14,11 @@ const key_guide: List<(Str, Str)> = [
   ("↑ ↓", "select, also PgUp and PgDn"),
   ("Enter", "follow a link, also →"),
   ("Esc", "go back, also ←"),
-  ("Tab", "next shelf"),
-  ("f c", "choose a filter, clear them"),
+  ("Tab s", "next shelf, Suspects shelf"),
   ("/", "find by name"),
+  ("f c", "choose a filter, clear them"),
+  ("x", "cross off, or restore"),
+  ("m", "name the mix-up, or withdraw it"),
   ("p", "play the recording"),
   ("g", "give up on this caller"),
   ("? q", "this page, quit"),
@@ -26,29 +29,29 @@ pub fn help_card() {
     ui.styled_text([
       run("Each caller remembers six details of a record, and "),
       run("exactly one is wrong. ", accent),
-      run("You hear three at first. Only the right recording fits five of the six."),
+      run("You hear three at first. Only the right recording fits five of the six. "),
+      run("The Suspects shelf lists all that miss at most one so far, whatever the filters."),
     ])
     ui.column(() => {
-      ui.text("The mistake always comes from a link. They may be thinking of:")
+      ui.text("The mistake always comes from a link, the mix-up. They may be thinking of:")
       ui.text("""
-          • another version of the song      • the singer's former band
-          • the band's other singer          • the track beside it on the album
-          • the year or the sleeve of a reissue
+          • another version of the song   • the singer's former band   • a reissue
+          • the band's other singer       • the track beside it on the album
         """)
       ui.styled_text([
-        run("So a recording with a "),
-        run("✗", bad),
-        run(" is a suspect if a link has a "),
+        run("The mix-up has a "),
         run("✓", good),
+        run(" where the right recording has its "),
+        run("✗", bad),
         run(
-          " in that column. Look one step on, too: at its singer's bands, its band's singers and its album's tracks."
+          ". Look one step on, too: at its singer's bands, its band's singers and its album's tracks."
         ),
       ])
     })
 
     ui.text(
-      "Browsing is free. A caller has {full_goodwill} ♥ of goodwill: a question costs {question_cost}, and a wrong record {wrong_record_cost}. "
-        + "The right record wins {listeners_per_goodwill} listeners for each ♥ that's left. Losing a caller loses {listeners_lost}."
+      "A caller has {full_goodwill} ♥ of goodwill: a question costs {question_cost}, a wrong record {wrong_record_cost}, and all else is free. "
+        + "The right record wins {listeners_per_goodwill} listeners for each ♥ that's left, and {mixup_bonus} more if you've named the mix-up. Losing a caller loses {listeners_lost}."
     )
     half = key_guide.size / 2
     ui.row(

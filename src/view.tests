@@ -196,6 +196,21 @@ test "the help fits the screen, and leaves the player where they were" {
   expect player.types("p") == before
 }
 
+test "the help teaches the suspects, crossing off and the mix-up, down to its last row" {
+  var player = Player(1)
+  help = player.types("?")
+  for words in [
+    "Suspects shelf lists all that miss at most one",
+    "Tab s next shelf, Suspects shelf",
+    "x     cross off, or restore",
+    "m     name the mix-up, or withdraw it",
+    "200 more if you've named the mix-up",
+    "? q   this page, quit",
+  ] {
+    expect help.contains(words)
+  }
+}
+
 test "a show ends with a tally of every caller" {
   var player = Player(1)
   _ = player.types("gyn4y")
@@ -890,4 +905,33 @@ test "the closing tally shows which calls won the bonus" {
   expect screen.contains("A perfect show ends with 10,600.") and not screen.contains("…")
   expect screen.contains("Listener tally: 8,700")
     and screen.contains("The breakfast show is yours.")
+}
+
+test "the longest names fit at 80 by 24, with six filters on and the reminder in an offer" (
+  seed: u64,
+) {
+  set_time_limit(120s)
+  var player = Player(seed)
+  library = player.app.show.library.value
+  longest = library.recordings_where(_ => true).max_by(id => {
+    recording = library.recordings[id]
+    recording.title.size + library.artists[recording.artist].name.size
+  }) else panic("the library has recordings")
+
+  title = library.recordings[longest].title
+  act = library.artists[library.recordings[longest].artist].name
+  for _ in 0..caller_count {
+    _ = player.cues(longest)
+    expect player.types("nmxp").contains(" You crossed it off. y/n")
+    for keys in ["", "n4y5y6y123456s", "/", "\rpy"] {
+      screen = player.types(keys)
+      (call, _) = screen.cut_text("╰")
+      expect not call.contains("…") and call.contains("{title} by {act}")
+      expect not player.selection().is_blank()
+      expect screen.count("╰") == 2
+    }
+
+    expect player.app.show.call().status == :delighted
+    _ = player.types("n")
+  }
 }
