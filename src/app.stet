@@ -1,12 +1,12 @@
 // The state of the interface, and what each key does to it. Moving the selection is left to the
 // list that's on the screen.
 import extra/tui { Event, Key }
-import ./browser { Browser, Shelf }
-import ./calls { Slot }
+import ./browser { Browser, Shelf, lists }
+import ./calls { Slot, notes_add_no_misses }
 import ./dialogue { Caller, cast }
 import ./entries { Entry }
 import ./library { RecordingId }
-import ./shows { Move, Show, caller_count, is_same_show, show_takes_move }
+import ./shows { Move, Show, caller_count, is_same_show, judges, show_takes_move }
 
 // Whatever costs goodwill or ends the show is offered first, and done only if y is pressed.
 pub type Offer = move(Move) | quit
@@ -37,6 +37,9 @@ pub type App {
 
   // The caller only ever answers a question that's been paid for.
   claim if @latest is some(:ask(slot)) { @show.call().has_heard(slot) }
+
+  // The suspects go by what's been heard of this call.
+  claim @browser.heard == @show.call().heard()
 
   // The tally waits for every caller.
   claim if @mode == :tally {
@@ -91,7 +94,10 @@ pub fn App.handle(edit self, event: Event) -> Bool uses nothing {
   // Only a plain character can cost goodwill, accept an offer or change a call, so no paste or
   // Backspace does.
   claim if event is not :key(:char(_), :plain) {
-    identical(@show, old @show) and (@mode == :quitting) == (old @mode == :quitting)
+    identical(@show, old @show)
+      and (@mode == :quitting) == (old @mode == :quitting)
+      and @crossed_off == old @crossed_off
+      and @named == old @named
   }
 
   // A search takes a paste, which changes only the search and the selection. Anything else but a
@@ -146,6 +152,34 @@ pub fn App.press(edit self, key: Key) -> Bool uses nothing {
   claim if old @mode is :offering(:move(move)) and key == :char('y') {
     show_takes_move(old @show, move, @show) and @latest == move
   }
+
+  // A call is won with a true verdict on the mix-up that's named at that moment.
+  claim if (old @show).call().status == :waiting and @show.call().status == :delighted {
+    judges(@show.library.value, @show.call(), old @named)
+  }
+
+  // Only x crosses off or restores, and only the record that p would offer.
+  claim if @show.current == old @show.current {
+    every id: RecordingId {
+      (@crossed_off.has(id) != (old @crossed_off).has(id))
+        == (key == :char('x') and offers(old self, :char('p'), :play(id)))
+    }
+  }
+
+  // Only m changes the mix-up. It names the selected entry, or withdraws it if it's named already.
+  claim if @show.current == old @show.current {
+    if old @mode == :browsing
+        and key == :char('m')
+        and @show.call().status == :waiting
+        and (old @browser).selected_row(@show.library.value) is some(:link(link)) {
+      if old @named == link.entry { @named is none } else { @named == link.entry }
+    } else {
+      @named == old @named
+    }
+  }
+
+  // Each caller starts with nothing crossed off or named.
+  claim if @show.current != old @show.current { @crossed_off.is_empty() and @named is none }
 
   // Only n moves on, and only from a call that's over, to the next caller or else to the tally.
   claim if old @mode == :browsing and key == :char('n') and (old @show).call().status != :waiting {
@@ -316,4 +350,22 @@ fn App.paste_into_search(edit self, text: Str) {
 
   added = Text.from_chars(text.chars.filter(char => not char.is_unsafe_to_print()))
   if not added.is_empty() { @browser.search_for(@browser.here.search + added) }
+}
+
+// The record that the caller wants is always on the Suspects shelf, unless the search hides it.
+pub proof fn answer_is_a_suspect(app: App) {
+  require app.browser.here.page == :shelf(:suspects)
+
+  spec library = app.show.library.value
+  spec answer = app.show.call().request.answer
+  claim if app.browser.rows(library) returns rows {
+    lists(rows, :recording(answer)) == library.recordings[answer].title.lower_ascii()
+      .contains(app.browser.here.search.lower_ascii())
+  }
+
+  notes_add_no_misses(
+    library.recordings[answer],
+    app.show.call().notes(),
+    app.show.call().request.details,
+  )
 }

@@ -42,7 +42,12 @@ spec fn fits_all(library: Library, id: RecordingId, filters: [Detail]) -> Bool {
   every filter in filters { fits(recording, filter) }
 }
 
-spec fn lists(rows: [Row], entry: Entry) -> Bool {
+spec fn is_suspect(library: Library, id: RecordingId, heard: [Detail]) -> Bool {
+  recording = library.recordings.get(Int(id)) else return false
+  heard.count(detail => not fits(recording, detail)) <= 1
+}
+
+pub spec fn lists(rows: [Row], entry: Entry) -> Bool {
   any row in rows { row is :link(link) and link.entry == entry }
 }
 
@@ -76,6 +81,15 @@ pub fn Browser.rows(self, library: Library) -> List<Row> {
     }
   }
 
+  // Whatever the filters, the suspects are just the recordings that miss at most one heard detail.
+  claim if @here.page == :shelf(:suspects) {
+    every id: RecordingId, recording in library.recordings {
+      lists(result, :recording(id))
+        == (is_suspect(library, id, @heard)
+          and recording.title.lower_ascii().contains(@here.search.lower_ascii()))
+    }
+  }
+
   rows: List<Row> = match @here.page {
     :shelf(shelf) =>
       shelved(library, shelf, @filters, @heard).map(entry => Row.link(link_to(library, "", entry)))
@@ -95,6 +109,10 @@ fn shelved(library: Library, shelf: Shelf, filters: [Detail], heard: [Detail]) -
     every id: RecordingId { result.has(:recording(id)) == fits_all(library, id, filters) }
   }
 
+  claim if shelf == :suspects {
+    every id: RecordingId { result.has(:recording(id)) == is_suspect(library, id, heard) }
+  }
+
   passing = library.recordings_where(recording => misses(recording, filters) == 0)
   found: List<Entry> = match shelf {
     :recordings => passing.map(id => Entry.recording(id))
@@ -111,6 +129,8 @@ fn shelved(library: Library, shelf: Shelf, filters: [Detail], heard: [Detail]) -
 
 // The recordings that miss no heard detail, and then those that miss one, each by title.
 fn suspects(library: Library, heard: [Detail]) -> List<RecordingId> {
+  claim every id: RecordingId { result.has(id) == is_suspect(library, id, heard) }
+
   library
     .recordings_where(recording => misses(recording, heard) <= 1)
     .sorted_by(id => (misses(library.recordings[id], heard), id.title[..]))

@@ -1,6 +1,6 @@
 // One caller's time on the air: what they've said, what's been played, and their goodwill.
-import ./details { Detail }
-import ./library { RecordingId }
+import ./details { Detail, fits }
+import ./library { Recording, RecordingId }
 import ./requests { Request, detail_count, opening_count }
 
 pub const full_goodwill = 5
@@ -80,7 +80,27 @@ pub fn Call.notes(self) -> List<Detail?> {
 }
 
 // The details that are in the notes.
-pub fn Call.heard(self) -> List<Detail> { @notes().filter_map(note => note) }
+pub fn Call.heard(self) -> List<Detail> {
+  claim every detail: Detail {
+    result.has(detail) == any slot: Slot {
+      (@has_heard(slot) or @status != :waiting) and @request.details[slot] == detail
+    }
+  }
+
+  @notes().filter_map(note => note)
+}
+
+// A recording misses no more of the details that are in the notes than it does of them all.
+pub proof fn notes_add_no_misses(recording: Recording, notes: [Detail?], details: [Detail]) {
+  require notes.size == details.size
+  require every at, note in notes { note is none or note == details[at] }
+  claim notes.filter_map(note => note).count(detail => not fits(recording, detail))
+    <= details.count(detail => not fits(recording, detail))
+
+  if notes.size > 0 {
+    notes_add_no_misses(recording, notes[..notes.size - 1], details[..details.size - 1])
+  }
+}
 
 pub fn Call.ask(edit self, slot: Slot) {
   claim @request == old @request and @listeners() <= (old self).listeners()

@@ -146,10 +146,26 @@ pub fn keys_keep_secrets(edit one: App, edit other: App, key: Key) -> ProofOnly<
   is_handled_alike = one.press(key) == other.press(key)
   prove is_handled_alike
   prove one.latest == other.latest
-  prove one.mode == other.mode
+  prove one.mode == other.mode by {
+    cases mode
+    cases key == :char('p')
+  }
+
+  prove one.crossed_off == other.crossed_off by {
+    cases mode
+    cases key == :char('x')
+  }
+
+  prove one.named == other.named by {
+    cases mode
+    cases key == :char('m')
+  }
+
   prove one.notice == other.notice by {
     cases mode
     cases key == :char('p')
+    cases key == :char('x')
+    cases key == :char('m')
   }
 
   prove identical(one.browser, other.browser) by {
@@ -174,5 +190,13 @@ pub fn moves_keep_secrets(edit one: App, edit other: App, move: Move) -> ProofOn
 
   _ = one.press(:char('y'))
   _ = other.press(:char('y'))
+  if one.show.call().status == :waiting {
+    prove other.show.call().status == :waiting
+    prove every at in 0..caller_count { went_alike(one.show.calls[at], other.show.calls[at]) }
+    prove one.show.call().notes() == other.show.call().notes()
+    prove one.browser.heard == other.browser.heard
+    prove identical(one.browser, other.browser)
+  }
+
   proof_only(one.show.call().status != :waiting or differ_only_in_secrets(one, other))
 }
