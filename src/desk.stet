@@ -194,7 +194,6 @@ pub fn moves_keep_secrets(edit one: App, edit other: App, move: Move) -> ProofOn
     prove other.show.call().status == :waiting
     prove every at in 0..caller_count { went_alike(one.show.calls[at], other.show.calls[at]) }
     prove one.show.call().notes() == other.show.call().notes()
-    prove one.browser.heard == other.browser.heard
     prove identical(one.browser, other.browser)
   }
 
