@@ -21,13 +21,24 @@ Each row of the library has a ✓ or a ✗ for each detail that you've heard. Br
 has 5 ♥ of goodwill: a question costs 1 and a wrong record 2, and at none they hang up. The right
 record wins 200 listeners for each ♥ that's left, and losing a caller loses 100.
 
+The Suspects shelf lists the recordings that miss at most one detail that you've heard, whatever the
+filters. Cross off those that you've ruled out, and they're marked ⊘. When you see what the caller
+is thinking of, name it as the mix-up. It's right if it has the caller's wrong detail and is, to the
+right recording, another version of the song, a band that the singer had left, another of the band's
+singers, the track just before or after on its first album, or a compilation that has it. Playing
+the right record with a right mix-up named wins 200 more listeners, and a wrong mix-up costs
+nothing. A perfect show ends with 10,600.
+
 | Key | What it does |
 |-|-|
 | 1 to 6 | Filters by that detail, or asks for it if you haven't heard it |
 | ↑ ↓ PgUp PgDn Home End | Selects a row |
 | Enter or →, Esc or ← | Follows a link, goes back |
 | Backspace or Ctrl-H | Deletes the last character while you type a search, and otherwise goes back |
-| Tab | Goes round the recordings, artists, albums and singers |
+| Tab | Goes round the recordings, artists, albums, singers and suspects |
+| s | Goes straight to the suspects |
+| x | Crosses off the recording that `p` would take, or restores it |
+| m | Names the selected entry as the mix-up, or withdraws it |
 | f, c, / | Chooses any filter, clears the filters, finds by a name that you type or paste |
 | p, g, n | Plays a recording, gives up on the caller, takes the next call |
 | y | Confirms a question, a record, giving up or quitting. Any other key cancels |
@@ -35,8 +46,8 @@ record wins 200 listeners for each ♥ that's left, and losing a caller loses 10
 
 Esc and another key within 50 ms can't be told from Alt, so they do no more than cancel an offer.
 
-For a first call, try seed 1. Press Enter, and then `1`, `2` and `3`. One recording fits
-everything, but it's a cover. Press Enter, move down to its Original, and press `p` and `y`.
+For a first call, try seed 1. Press Enter, and then `s`. The first suspect fits everything, but it's
+a cover, so press `m` to name it. Move down to its original, and press `p` and `y`.
 
 ## What's proved
 - **Keys.** No key but a `y` to an offer changes any call, so browsing is free. While you browse, a
@@ -46,28 +57,41 @@ everything, but it's a cover. Press Enter, move down to its Original, and press 
 - **What `p` takes** is the selected recording, or else the one whose page is open, and otherwise
   none, on any page and however you got there. That the selected row is the one that's highlighted
   is only tested.
-- **Pastes and Backspace** never cost goodwill, confirm an offer or change a call, and nor does
-  Ctrl-H. While you type a search, a paste can change only the search and the selection. Anywhere
-  else it only cancels an offer. Which text it adds, and that Ctrl-H does just what Backspace does,
-  are only tested.
+- **Suspects.** The shelf has just the recordings that fit the search and miss at most one heard
+  detail, whatever the filters. The record that the caller wants is always there, unless the search
+  hides it. Their order, the counts and where the selection goes are only tested.
+- **Crossing off and naming.** While a caller is on the line and you're browsing, `x` crosses off or
+  restores just the record that `p` would offer, and `m` names or withdraws just the selected entry.
+  No other key changes either, except that each caller starts with none. How they're shown, and that
+  a wrong record shows as crossed off, are only tested.
+- **The bonus** goes to a call just when the right record is played while a right mix-up is named,
+  by the rule above. Every call has a right mix-up, since the source of its mistake is one. What the
+  ending and the closing tally say of it is only tested.
+- **Pastes and Backspace** never cost goodwill, confirm an offer, change a call, cross off or name,
+  and nor does Ctrl-H. While you type a search, a paste can change only the search and the
+  selection. Anywhere else it only cancels an offer. Which text it adds, and that Ctrl-H does just
+  what Backspace does, are only tested.
 - **Goodwill.** It goes only on questions and wrong records, and none is paid for twice. Questions
   alone never make a caller hang up. Nothing changes a call that's over, not even giving up.
 - **Turns.** Callers come one at a time, with none skipped. Only `n` brings on the next, once a call
   is over, and the closing tally waits for all eight.
-- **The tally** is exactly 1,000, plus 200 for each ♥ that a delighted caller had left, less 100 for
-  each caller lost. While a caller is on the line, the right record raises it. No other move does.
+- **The tally** is exactly 1,000, plus 200 for each ♥ that a delighted caller had left and 200 for
+  each call that won the bonus, less 100 for each caller lost. While a caller is on the line, the
+  right record raises it. No other move does.
 - **Mistakes.** Each comes from another version of the song, a band that the singer had left, the
   band's other singer, the track just before or after on the album, or a compilation that has it.
   One or two links lead there from the right recording's page, and that entry gets a ✓ for the
   wrong detail. The links' labels, and that Enter is what follows one, are only tested.
 - **Marks and filters** agree with the test that gives a request its one answer. A recording gets a ✓
   for each heard detail that it fits and a ✗ for each that it doesn't. The shelf of recordings has
-  just those that fit every filter and the search. The other shelves and the counts are only tested.
+  just those that fit every filter and the search. The shelves of artists, albums and singers, and
+  the counts, are only tested.
 - **Secrets.** While a caller is on the line, the facts that the screen is drawn from don't depend
   on the answer, the reply to a question that you haven't asked, which detail is wrong or what later
-  callers want. Nor does what a free key does. A move that keeps the caller on the line tells only
-  the detail that was asked for, or that the record was wrong. The drawing itself is only tested, by
-  playing a show beside a twin whose callers want other records, and comparing the screens.
+  callers want. Nor does what a free key does, so nothing tells you whether a crossing-off or a
+  mix-up is right. A move that keeps the caller on the line tells only the detail that was asked
+  for, or that the record was wrong. The drawing itself is only tested, by playing a show beside a
+  twin whose callers want other records, and comparing the screens.
 - **The library.** Each recording's singer was singing for that act in that year, each cover is
   later than its original, and a recording's facts agree with its album's, act's and singer's.
 - **Seeds.** No key changes the library, the callers or a request, and making a show reads no clock,
