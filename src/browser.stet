@@ -21,8 +21,8 @@ pub type Row = link(Link) | topic(Topic) | value(Detail, Int) | any_value(Topic,
 
 pub data Visit { page: Page, selected: Size = 0, search: Text = "" }
 
-// A page to go back to, with the row that was selected. The suspects may have changed by then.
-pub data Bookmark { visit: Visit, row: Row? }
+// A page to go back to, with the suspect that was selected, whose row may have moved by then.
+pub data Bookmark { visit: Visit, suspect: RecordingId? }
 
 pub type Browser {
   pub readonly here: Visit = Visit { page: :shelf(:recordings) },
@@ -175,15 +175,21 @@ pub fn Browser.recording_in_hand(self, library: Library) -> RecordingId? {
 
 pub fn Browser.select(edit self, row: Size) { @here.selected = row }
 
-// Selects this row wherever it now is, or else the first.
-fn Browser.reselect(edit self, library: Library, row: Row?) {
-  @here.selected = @rows(library).find_where(other => other == row) else 0
+fn Browser.selected_suspect(self, library: Library) -> RecordingId? {
+  if @here.page == :shelf(:suspects) { @recording_in_hand(library) } else { none }
+}
+
+// Selects the suspect wherever it now is, or else the first row. No other page's rows move.
+fn Browser.reselect(edit self, library: Library, suspect: RecordingId?) {
+  id = suspect else return
+  @here.selected =
+    @rows(library).find_where(row => row is :link(link) and link.entry == :recording(id)) else 0
 }
 
 pub fn Browser.hear(edit self, library: Library, take heard: List<Detail>) {
-  row = @selected_row(library)
+  suspect = @selected_suspect(library)
   @heard = heard
-  @reselect(library, row)
+  @reselect(library, suspect)
 }
 
 pub fn Browser.search_for(edit self, take search: Text) {
@@ -191,8 +197,8 @@ pub fn Browser.search_for(edit self, take search: Text) {
 }
 
 pub fn Browser.open(edit self, library: Library, page: Page) {
-  row = @selected_row(library)
-  @history.push(Bookmark { visit: replace(edit @here, Visit { page }), row })
+  suspect = @selected_suspect(library)
+  @history.push(Bookmark { visit: replace(edit @here, Visit { page }), suspect })
 }
 
 pub fn Browser.follow(edit self, library: Library) {
@@ -214,7 +220,7 @@ pub fn Browser.go_back(edit self, library: Library) {
   if not @here.search.is_empty() { return @search_for("") }
   bookmark = @history.pop() else return
   @here = bookmark.visit
-  @reselect(library, bookmark.row)
+  @reselect(library, bookmark.suspect)
 }
 
 pub fn Browser.open_shelf(edit self, shelf: Shelf) {
