@@ -1,5 +1,13 @@
 # Notes
 
+## Open question
+**What should a caller with two or three sharp questions cost?** About one in seven has them (112 of
+the 800 in seeds 0 to 99). At the usual prices, hearing all their details would take 5 or 6 ♥, and
+they'd hang up, which rule 4 forbids. So rule 4 wins, on just the question that would break it: see
+the first of the other rules. That can make a last question free, though SPEC.md says that asking
+costs goodwill. Charging 2 ♥ for only a call's first sharp question would avoid that, but would
+depart from the usual prices sooner, and in more calls.
+
 ## Rules that must always hold
 1. **Every request has one answer.** Once I've heard all of a caller's details, exactly one
    recording fits all but one of them, and that's the record they want. It misses exactly one
@@ -29,8 +37,14 @@
 14. **Until a call is over, nothing tells me whether a crossing-off or a mix-up is right.**
 15. **Every call has a mix-up that wins the bonus.** It's paid once, just when I play the right
     record with a right mix-up named.
+16. **The notes and the offer always give the same price for a question,** and I never pay more than
+    that.
 
 ## Other rules
+- The sharp questions (the year, the act and the singer) usually cost 2 ♥, and the others 1 ♥. But
+  until a wrong record has been played, a question never takes the last ♥. One that would is priced
+  at all the rest, which is 1 ♥ or 0 ♥, in the notes and the offer alike. That's only ever the third
+  question of a caller who has two or three sharp ones.
 - A caller always begins with the song's subject, and no two callers in a show want the same subject.
 - The first caller has confused two versions of a song, within their opening three details. Every
   kind of mistake then turns up at least once, most often in the opening.
@@ -50,7 +64,8 @@
 - Esc and another key within 50 ms can't be told from Alt, so they do no more than cancel an offer.
 - A click or the wheel selects a row, and moving the selection that way cancels an offer.
 - Goodwill is each caller's own, so one bad call doesn't end the show.
-- A question can use up the last of the goodwill, and the offer warns of that.
+- After a wrong record, a question can use up the last of the goodwill, and the offer warns of that.
+  A 2 ♥ question can be asked with 1 ♥ left. It's still shown at 2 ♥, and takes the one.
 - When a call ends, however it ends, the answer, the mistake and all six details are shown.
 - Filters apply to recordings. Artists, Albums and Singers list what's behind those that pass.
   Filters are cleared for each new caller.
