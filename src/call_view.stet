@@ -56,7 +56,7 @@ fn conversation(desk: Desk) {
 fn note(desk: Desk, slot: Slot) {
   number = run("{slot + 1} ", key_cap)
   detail = desk.notes[slot] else return ui.styled_text(
-    [number, run("ask {question(desk.topics[slot])}", muted)],
+    [number, run("ask {question(desk.topics[slot])} ({desk.prices[slot]} ♥)", muted)],
     wraps: false,
   )
 

@@ -71,6 +71,11 @@ pub fn Call.can_play(self, id: RecordingId) -> Bool {
   @status == :waiting and not @wrong_records.has(id)
 }
 
+// What it costs to ask for this detail now.
+pub fn Call.price(self, slot: Slot) -> Int {
+  if @can_ask(slot) { question_cost } else { 0 }
+}
+
 // The details in order, with none for each that's yet to be asked for. Once the call is over,
 // there's nothing left to hide.
 pub fn Call.notes(self) -> List<Detail?> {
@@ -115,8 +120,8 @@ pub fn Call.ask(edit self, slot: Slot) {
   claim if @wrong_records.is_empty() { @status == old @status }
 
   if not @can_ask(slot) { return }
+  @goodwill -= @price(slot)
   @asked.push(slot)
-  @goodwill -= question_cost
   if @goodwill == 0 { @status = :hung_up }
 }
 

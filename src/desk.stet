@@ -8,6 +8,7 @@ import ./details { Detail, Topic }
 import ./dialogue { Caller, explanation, speech }
 import ./entries { Entry }
 import ./library { Library, RecordingId }
+import ./requests { detail_count }
 import ./shows { Move, caller_count }
 
 // What comes out once a call is over.
@@ -30,6 +31,8 @@ pub data Desk {
   speech: Text,
   // What each detail is about is known before it's heard, since that's the question to ask.
   topics: List<Topic>,
+  // What each question costs now, for both the notes and the offer.
+  prices: List<Int>,
   notes: List<Detail?>,
   ending: Ending?,
 }
@@ -75,6 +78,7 @@ pub fn Desk.new(app: App) -> Desk {
     latest: app.latest,
     speech: speech(library.value, app.caller(), notes, call.status, app.latest),
     topics: call.request.details.map(detail => detail.topic()),
+    prices: List.filled_by(detail_count, slot => call.price(slot)),
     notes,
     ending,
   }

@@ -3,7 +3,7 @@ import extra/term_ui as ui
 import extra/tui { Run }
 import ./app { App, Offer }
 import ./call_view { call_panel }
-import ./calls { listeners_lost, question_cost, wrong_record_cost }
+import ./calls { listeners_lost, wrong_record_cost }
 import ./cards_view { help_card, tally_card }
 import ./desk { Desk }
 import ./dialogue { question }
@@ -95,13 +95,9 @@ fn offer_text(desk: Desk, offer: Offer) -> Text {
   library = desk.library
   match offer {
     :move(:ask(slot)) => {
-      warning = if desk.goodwill <= question_cost {
-        " That's the last: they'll hang up."
-      } else {
-        ""
-      }
-
-      "Ask “{question(desk.topics[slot])}” for {question_cost} ♥?{warning}"
+      price = desk.prices[slot]
+      warning = if desk.goodwill <= price { " That's the last: they'll hang up." } else { "" }
+      "Ask “{question(desk.topics[slot])}” for {price} ♥?{warning}"
     }
     :move(:play(id)) => {
       recording = library.recordings[id]

@@ -102,6 +102,22 @@ test "a question is asked only after y, and costs one heart" {
   expect player.types("6y").contains("♥♥♥♥♡")
 }
 
+test "the notes give the price of each question that's yet to be asked" {
+  var player = Player(1)
+  screen = player.types("")
+  for note in [
+    "4 ask Anything stand out? (1 ♥)",
+    "5 ask A man or a woman? (1 ♥)",
+    "6 ask Who was it by? (1 ♥)",
+  ] {
+    expect screen.contains(note)
+  }
+
+  expect screen.count(" ♥)") == 3
+  expect player.types("6y").count(" ♥)") == 2
+  expect player.types("gy").count(" ♥)") == 0
+}
+
 test "the marks say nothing about details that haven't been heard" {
   var player = Player(1)
   for line in player.types("").lines() { expect line.count("✓") + line.count("✗") <= 3 }
