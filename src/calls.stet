@@ -1,14 +1,20 @@
 // One caller's time on the air: what they've said, what's been played, and their goodwill.
-import ./details { Detail, fits }
+import ./details { Detail, Topic, fits }
 import ./library { Recording, RecordingId }
 import ./requests { Request, detail_count, opening_count }
 
 pub const full_goodwill = 5
 pub const question_cost = 1
+pub const sharp_question_cost = 2
 pub const wrong_record_cost = 2
 pub const listeners_per_goodwill = 200
 pub const mixup_bonus = 200
 pub const listeners_lost = 100
+
+table usual_price(topic: Topic) -> Int {
+  :year or :artist or :singer => sharp_question_cost
+  else                        => question_cost
+}
 
 pub type Status = waiting | delighted | hung_up | let_go
 
@@ -73,7 +79,11 @@ pub fn Call.can_play(self, id: RecordingId) -> Bool {
 
 // What it costs to ask for this detail now.
 pub fn Call.price(self, slot: Slot) -> Int {
-  if @can_ask(slot) { question_cost } else { 0 }
+  if not @can_ask(slot) { return 0 }
+  usual = usual_price(@request.details[slot].topic())
+
+  // Care is never punished, so a caller with several sharp questions keeps their last heart.
+  if @wrong_records.is_empty() { min(usual, @goodwill - 1) } else { usual }
 }
 
 // The details in order, with none for each that's yet to be asked for. Once the call is over,
@@ -120,7 +130,7 @@ pub fn Call.ask(edit self, slot: Slot) {
   claim if @wrong_records.is_empty() { @status == old @status }
 
   if not @can_ask(slot) { return }
-  @goodwill -= @price(slot)
+  @goodwill = max(@goodwill - @price(slot), 0)
   @asked.push(slot)
   if @goodwill == 0 { @status = :hung_up }
 }

@@ -1,4 +1,5 @@
-import ./fixtures { beacon, beacon_cover, boxcar, cover_request, jalopy }
+import ./details { Topic, fact }
+import ./fixtures { beacon, beacon_cover, boxcar, cover_request, jalopy, small_library }
 
 test "the right record at once wins the most listeners" {
   var call = Call(cover_request())
@@ -45,6 +46,60 @@ test "a question can use up the last of the goodwill" {
 
   call.ask(3)
   expect call.status == :hung_up
+}
+
+// A call whose three questions are on these topics.
+fn call_about(topics: [Topic]) -> Call {
+  request = cover_request()
+  recording = small_library().recordings[request.answer]
+  unheard = topics.map(topic => fact(recording, topic))
+  Call(Request { ..request, details: request.details[..opening_count] + unheard })
+}
+
+test "the year, the act and the singer cost two hearts, and any other question one" {
+  topic = each(Topic.all)
+  price = if topic is :year | :artist | :singer { 2 } else { 1 }
+  var call = call_about([topic, :pace, :sound])
+  expect call.price(3) == price
+  call.ask(3)
+  expect call.goodwill == 5 - price and call.price(3) == 0
+}
+
+test "a year that's given in the opening costs nothing" {
+  var call = Call(cover_request())
+  expect call.request.details[2] is :year(_) and call.price(2) == 0
+  call.ask(2)
+  expect call.goodwill == 5
+}
+
+test "a price is cut only if questions alone would take the last heart" {
+  (topics, prices) = each(
+    ([Topic.pace, Topic.sound, Topic.year], [1, 1, 2]),
+    ([Topic.year, Topic.pace, Topic.sound], [2, 1, 1]),
+    ([Topic.pace, Topic.year, Topic.artist], [1, 2, 1]),
+    ([Topic.year, Topic.artist, Topic.pace], [2, 2, 0]),
+    ([Topic.year, Topic.artist, Topic.singer], [2, 2, 0]),
+  )
+
+  var call = call_about(topics)
+  for at, price in prices {
+    before = call.goodwill
+    expect call.price(opening_count + at) == price
+    call.ask(opening_count + at)
+    expect call.goodwill == before - price
+  }
+
+  call.play(beacon_cover)
+  expect call.status == :delighted and call.listeners() == 200
+}
+
+test "after a wrong record no price is cut, and goodwill stops at none" {
+  var call = call_about([:year, :artist, :singer])
+  call.play(beacon)
+  call.ask(3)
+  expect call.goodwill == 1 and call.price(4) == 2
+  call.ask(4)
+  expect call.goodwill == 0 and call.status == :hung_up
 }
 
 test "letting a caller go loses listeners, but can't undo a success" {

@@ -67,7 +67,8 @@ fn would_tell(app: App, twin: App) -> Bool {
   call = app.show.call()
   other = twin.show.call().request
   match move {
-    :ask(slot) => call.goodwill <= 1 or call.request.details[slot] != other.details[slot]
+    :ask(slot) =>
+      call.goodwill <= call.price(slot) or call.request.details[slot] != other.details[slot]
     :play(id) => call.goodwill <= 2 or id == call.request.answer or id == other.answer
     :let_go => true
   }
