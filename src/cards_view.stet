@@ -4,7 +4,7 @@ import ./app { App }
 import ./call_view { hearts }
 import ./calls {
   Status, full_goodwill, listeners_lost, listeners_per_goodwill, mixup_bonus, question_cost,
-  wrong_record_cost,
+  sharp_question_cost, wrong_record_cost,
 }
 import ./palette { accent, bad, good, key_cap, muted, run, strong }
 import ./shows { best_tally, opening_listeners }
@@ -26,13 +26,13 @@ const key_guide: List<(Str, Str)> = [
 
 pub fn help_card() {
   ui.panel("How to play", height: :fill, gap: 1, padding: (1, 0), () => {
-    ui.styled_text([
-      run("Each caller remembers six details of a record, and "),
-      run("exactly one is wrong. ", accent),
-      run("You hear three at first. Only the right recording fits five of the six. "),
-      run("The Suspects shelf lists all that miss at most one so far, whatever the filters."),
-    ])
     ui.column(() => {
+      ui.styled_text([
+        run("Each caller remembers six details of a record, and "),
+        run("exactly one is wrong. ", accent),
+        run("You hear three at first. Only the right recording fits five of the six. "),
+        run("The Suspects shelf lists all that miss at most one so far, whatever the filters."),
+      ])
       ui.text("The mistake always comes from a link, the mix-up. They may be thinking of:")
       ui.text("""
           • another version of the song   • the singer's former band   • a reissue
@@ -50,8 +50,9 @@ pub fn help_card() {
     })
 
     ui.text(
-      "A caller has {full_goodwill} ♥ of goodwill: a question costs {question_cost}, a wrong record {wrong_record_cost}, and all else is free. "
-        + "The right record wins {listeners_per_goodwill} listeners for each ♥ that's left, and {mixup_bonus} more if you've named the mix-up. Losing a caller loses {listeners_lost}."
+      "A caller has {full_goodwill} ♥ of goodwill. Asking the year, act or singer costs {sharp_question_cost} ♥, other questions {question_cost} ♥ and a wrong record {wrong_record_cost} ♥. "
+        + "All else is free. Questions alone never take the last ♥. "
+        + "The right record wins {listeners_per_goodwill} listeners for each ♥ left, and {mixup_bonus} more if you've named the mix-up. Losing a caller loses {listeners_lost}."
     )
     half = key_guide.size / 2
     ui.row(

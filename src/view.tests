@@ -231,6 +231,18 @@ test "the help teaches the suspects, crossing off and the mix-up, down to its la
   }
 }
 
+test "the help gives both prices, and says which questions cost more" {
+  var player = Player(1)
+  help = player.types("?")
+  for words in [
+    "Asking the year, act or singer costs 2 ♥",
+    "other questions 1 ♥ and a wrong record 2 ♥",
+    "never take the last ♥",
+  ] {
+    expect help.contains(words)
+  }
+}
+
 test "a show ends with a tally of every caller" {
   var player = Player(1)
   _ = player.types("gyn4y")
