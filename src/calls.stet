@@ -16,6 +16,16 @@ table usual_price(topic: Topic) -> Int {
   else                        => question_cost
 }
 
+// What the README says that a question usually costs. The numbers are its own, and not the code's.
+spec fn listed_price(request: Request, slot: Slot) -> Int {
+  if request.details.get(slot) is some(:year(_) | :artist(_) | :singer(_)) { 2 } else { 1 }
+}
+
+// What these questions cost together, which is never all five hearts.
+pub spec fn cost_of_questions(request: Request, asked: [Slot]) -> Int {
+  min(asked.sum(slot => listed_price(request, slot)), 4)
+}
+
 pub type Status = waiting | delighted | hung_up | let_go
 
 // What the player had named as the mix-up when they played the right record.
@@ -34,8 +44,10 @@ pub type Call {
   pub readonly naming: Naming = :nothing,
 }
   // Goodwill goes only on questions and wrong records, and a caller hangs up just when it's gone.
-  claim @goodwill
-    == max(full_goodwill - question_cost * @asked.size - wrong_record_cost * @wrong_records.size, 0)
+  claim @goodwill == max(
+    full_goodwill - cost_of_questions(@request, @asked) - wrong_record_cost * @wrong_records.size,
+    0,
+  )
   claim (@status == :hung_up) == (@goodwill == 0)
 
   // Nothing is paid for twice, and the right record is never charged as a wrong one.
@@ -79,6 +91,19 @@ pub fn Call.can_play(self, id: RecordingId) -> Bool {
 
 // What it costs to ask for this detail now.
 pub fn Call.price(self, slot: Slot) -> Int {
+  // A question has its listed price, unless that would drive away a careful player's caller.
+  spec listed = listed_price(@request, slot)
+  claim if not @can_ask(slot) {
+    result == 0
+  } else if @wrong_records.is_empty() and @goodwill <= listed {
+    result == @goodwill - 1
+  } else {
+    result == listed
+  }
+
+  // No price is cut before the last question.
+  claim if @can_ask(slot) and @asked.size < 2 { result == listed }
+
   if not @can_ask(slot) { return 0 }
   usual = usual_price(@request.details[slot].topic())
 
@@ -120,7 +145,7 @@ pub proof fn notes_add_no_misses(recording: Recording, notes: [Detail?], details
 pub fn Call.ask(edit self, slot: Slot) {
   claim @request == old @request and @listeners() <= (old self).listeners()
   claim if (old self).can_ask(slot) {
-    @asked == old @asked + [slot] and @goodwill == old @goodwill - question_cost
+    @asked == old @asked + [slot] and @goodwill == max(old @goodwill - (old self).price(slot), 0)
   } else {
     identical(self, old self)
   }

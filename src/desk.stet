@@ -49,6 +49,9 @@ pub fn Desk.new(app: App) -> Desk {
     }
   }
 
+  claim result.prices.size == detail_count
+  claim every slot: Slot { result.prices[slot] == on_air.price(slot) }
+
   library = app.show.library
   call = app.show.call()
   notes = call.notes()
@@ -92,6 +95,7 @@ pub fn Desk.is_crossed_off(self, entry: Entry) -> Bool {
 spec fn went_alike(one: Call, other: Call) -> Bool {
   one.asked == other.asked
     and one.wrong_records == other.wrong_records
+    and one.goodwill == other.goodwill
     and one.status == other.status
     and one.naming == other.naming
 }
@@ -120,6 +124,16 @@ spec fn differ_only_in_secrets(one: App, other: App) -> Bool {
         call.request.details[slot].topic() == twin.request.details[slot].topic()
       }
     }
+}
+
+// Saying yes to a question takes the price that's on the desk, or all that's left if that's less.
+pub fn question_costs_its_price(edit app: App, slot: Slot) -> Bool {
+  proved require app.mode == :offering(:move(:ask(slot)))
+  claim result
+
+  desk = Desk(app)
+  _ = app.press(:char('y'))
+  app.show.call().goodwill == max(desk.goodwill - desk.prices[slot], 0)
 }
 
 // While a caller is on the line, nothing on the desk depends on a secret.

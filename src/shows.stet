@@ -1,6 +1,8 @@
 // One night's show: the library, the callers in turn, and the listener tally.
 import random { Rng }
-import ./calls { Call, Naming, Slot, full_goodwill, listeners_per_goodwill, mixup_bonus }
+import ./calls {
+  Call, Naming, Slot, cost_of_questions, full_goodwill, listeners_per_goodwill, mixup_bonus,
+}
 import ./discography { invent_library }
 import ./entries { Entry }
 import ./library { Library, RecordingId }
@@ -130,7 +132,7 @@ spec fn worth(call: Call) -> Int {
     :waiting => 0
     :delighted => {
       bonus = if call.naming == :right { 200 } else { 0 }
-      200 * (5 - call.asked.size - 2 * call.wrong_records.size) + bonus
+      200 * (5 - cost_of_questions(call.request, call.asked) - 2 * call.wrong_records.size) + bonus
     }
     :hung_up | :let_go => -100
   }
