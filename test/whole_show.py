@@ -52,6 +52,14 @@ assert code == 0 and "Listener tally: 2,000." in output, output[-500:]
 code, output = play("1", "\rsmx" + DOWN + "pyn" + "gyn" * 7 + "q")
 assert code == 0 and "Listener tally: 1,500." in output, output[-500:]
 
+# Seed 1 with every question asked, and then the one suspect played.
+code, output = play("1", "\r" + "4y5y6yspyn" * 8 + "q")
+assert code == 0 and "Listener tally: 2,800." in output, output[-500:]
+
+# Seed 4's first caller has two sharp questions, and can still be heard out.
+code, output = play("4", "\r4y5y6yspyqy")
+assert code == 0 and "Listener tally: 1,200." in output, output[-500:]
+
 largest = str(2**64 - 1)
 code, output = play(largest, "\r" + "4y5y6ygyn" * 8 + "q")
 assert code == 0 and f"Listener tally: 200. For the same show, use --seed {largest}" in output
