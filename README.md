@@ -18,8 +18,11 @@ singer, the next track on the album or a reissue. A recording's year and sleeve 
 first album. A reissue's are a mistake that a caller can make, and never a fit.
 
 Each row of the library has a ✓ or a ✗ for each detail that you've heard. Browsing is free. A caller
-has 5 ♥ of goodwill: a question costs 1 and a wrong record 2, and at none they hang up. The right
-record wins 200 listeners for each ♥ that's left, and losing a caller loses 100.
+has 5 ♥ of goodwill, and at none they hang up. Asking the year, the act or the singer costs 2 ♥, any
+other question 1 ♥, and a wrong record 2 ♥. The notes show each question's price. Until you've
+played a wrong record, a question never takes the last ♥, so a caller's third may cost less than
+usual, or nothing. The right record wins 200 listeners for each ♥ that's left, and losing a caller
+loses 100.
 
 The Suspects shelf lists the recordings that miss at most one detail that you've heard, whatever the
 filters. Cross off those that you've ruled out, and they're marked ⊘. When you see what the caller
@@ -73,6 +76,10 @@ a cover, so press `m` to name it. Move down to its original, and press `p` and `
   what Backspace does, are only tested.
 - **Goodwill.** It goes only on questions and wrong records, and none is paid for twice. Questions
   alone never make a caller hang up. Nothing changes a call that's over, not even giving up.
+- **Prices.** A question costs 2 ♥ or 1 ♥, as above, and a detail that you've heard costs nothing. A
+  price is cut only on a caller's third question, when you've played no wrong record and it would
+  take the last ♥. `y` takes the price that the screen is drawn from, or all that's left if that's
+  less. That the notes and the offer both print that price, and the warning, are only tested.
 - **Turns.** Callers come one at a time, with none skipped. Only `n` brings on the next, once a call
   is over, and the closing tally waits for all eight.
 - **The tally** is exactly 1,000, plus 200 for each ♥ that a delighted caller had left and 200 for
