@@ -53,33 +53,36 @@ For a first call, try seed 1. Press Enter, and then `s`. The first suspect fits 
 a cover, so press `m` to name it. Move down to its original, and press `p` and `y`.
 
 ## What's proved
+The proofs are about the game's rules. Getting each key from the terminal to those rules is only
+tested. So is drawing the screen, including the highlighted row, the offers, the prices and the
+tally. The proofs don't rule out a crash or a hang.
+
 - **Keys.** No key but a `y` to an offer changes any call, so browsing is free. While you browse, a
   number, `p` or `g` offers its own move if that can be made, and `y` makes that move and no other.
-  Any other key cancels the offer, and a record is never left on offer once you've selected another.
-  The offer's words are only tested.
+  Any other key that reaches the game cancels the offer, and so does selecting another record while
+  one is on offer.
 - **What `p` takes** is the selected recording, or else the one whose page is open, and otherwise
-  none, on any page and however you got there. That the selected row is the one that's highlighted
-  is only tested.
+  none, on any page and however you got there.
 - **Suspects.** The shelf has just the recordings that fit the search and miss at most one heard
   detail, whatever the filters. The record that the caller wants is always there, unless the search
   hides it. Their order, the counts and where the selection goes are only tested.
 - **Crossing off and naming.** While a caller is on the line and you're browsing, `x` crosses off or
   restores just the record that `p` would offer, and `m` names or withdraws just the selected entry.
-  No other key changes either, except that each caller starts with none. How they're shown, and that
-  a wrong record shows as crossed off, are only tested.
-- **The bonus** goes to a call just when the right record is played while a right mix-up is named,
-  by the rule above. Every call has a right mix-up, since the source of its mistake is one. What the
-  ending and the closing tally say of it is only tested.
-- **Pastes and Backspace** never cost goodwill, confirm an offer, change a call, cross off or name,
-  and nor does Ctrl-H. While you type a search, a paste can change only the search and the
-  selection. Anywhere else it only cancels an offer. Which text it adds, and that Ctrl-H does just
-  what Backspace does, are only tested.
-- **Goodwill.** It goes only on questions and wrong records, and none is paid for twice. Questions
-  alone never make a caller hang up. Nothing changes a call that's over, not even giving up.
-- **Prices.** A question costs 2 ♥ or 1 ♥, as above, and a detail that you've heard costs nothing. A
-  price is cut only on a caller's third question, when you've played no wrong record and it would
-  take the last ♥. `y` takes the price that the screen is drawn from, or all that's left if that's
-  less. That the notes and the offer both print that price, and the warning, are only tested.
+  No other key changes either, except that taking the next call clears both. That a wrong record is
+  crossed off for you is only tested.
+- **The bonus** is won by playing the right record while a right mix-up is named, and in no other
+  way. Every call has a right mix-up.
+- **Pastes, Backspace and Ctrl-H** never cost goodwill, confirm an offer, change a call, cross off
+  or name. While you type a search, a paste can change only the search and the selection. Anywhere
+  else it only cancels an offer. This needs a terminal that marks its pastes ("bracketed paste"), as
+  most do. In any other, pasted text acts as keys. Which text a paste adds, and that Ctrl-H does
+  just what Backspace does, are only tested.
+- **Goodwill** is spent only on questions and wrong records, and never twice on the same one.
+  Questions alone never make a caller hang up. Nothing changes a call that's over.
+- **Prices.** Asking the year, the act or the singer costs 2 ♥, any other question 1 ♥, and a detail
+  that you've heard nothing. The one exception is a third question that would take the last ♥ when
+  you've played no wrong record. Its price is cut to leave 1 ♥, so it may be free. You pay a
+  question's price, or all that's left if that's less.
 - **Turns.** Callers come one at a time, with none skipped. Only `n` brings on the next, once a call
   is over, and the closing tally waits for all eight.
 - **The tally** is exactly 1,000, plus 200 for each ♥ that a delighted caller had left and 200 for
@@ -89,22 +92,19 @@ a cover, so press `m` to name it. Move down to its original, and press `p` and `
   band's other singer, the track just before or after on the album, or a compilation that has it.
   One or two links lead there from the right recording's page, and that entry gets a ✓ for the
   wrong detail. The links' labels, and that Enter is what follows one, are only tested.
-- **Marks and filters** agree with the test that gives a request its one answer. A recording gets a ✓
-  for each heard detail that it fits and a ✗ for each that it doesn't. The shelf of recordings has
-  just those that fit every filter and the search. The shelves of artists, albums and singers, and
-  the counts, are only tested.
-- **Secrets.** While a caller is on the line, the facts that the screen is drawn from don't depend
-  on the answer, the reply to a question that you haven't asked, which detail is wrong or what later
-  callers want. Nor does what a free key does, so nothing tells you whether a crossing-off or a
-  mix-up is right. A move that keeps the caller on the line tells only the detail that was asked
-  for, or that the record was wrong. The drawing itself is only tested, by playing a show beside a
-  twin whose callers want other records, and comparing the screens.
+- **Marks and filters.** A recording gets a ✓ for each heard detail that it fits and a ✗ for each
+  that it doesn't. The shelf of recordings has just those that fit every filter and the search.
+  "Fits" means the same here as it does for the right record. Choosing a filter with `f`, the counts
+  and the shelves of artists, albums and singers are only tested.
+- **Secrets.** While a caller is on the line, the game tells you only what they've said, which
+  questions are left and which of the records that you've played were wrong. Nothing else gives away
+  the answer, an unheard detail, which detail is wrong, what later callers want, or whether a
+  crossing-off or a mix-up is right. The proof doesn't cover what you could guess from how puzzles
+  are made, such as that no caller is wrong about the tempo.
 - **The library.** Each recording's singer was singing for that act in that year, each cover is
   later than its original, and a recording's facts agree with its album's, act's and singer's.
 - **Seeds.** No key changes the library, the callers or a request, and making a show reads no clock,
   file or other input but its seed.
-
-The proofs don't rule out a panic, or say that anything finishes.
 
 ## What's checked as it runs
 Each request is tried against the whole library as it's made: its answer must miss exactly one
@@ -117,6 +117,8 @@ passing that check. That the search for such requests finishes is only tested.
 - How the callers are lined up, that their six details are on six topics, that their words match the
   notes, and the screens. A simulated player who knows only what the screen says never plays a wrong
   record.
+- That the drawing keeps secrets. A show is played beside a twin whose callers want other records,
+  and their screens are compared.
 - The warning on a small terminal, that keys work at any size, and that a resize never costs
   goodwill, confirms an offer or changes a call.
 - That a seed gives the same show from one version to the next. src/golden/seed_1.txt has seed 1's
