@@ -47,3 +47,34 @@ All of it was in the built program, on a pseudo-terminal.
 Its rules match their claims, but it didn't say that the proofs stop short of the keyboard and the
 screen. In a scratch copy, `App.handle`'s claims still held with `z` acting as `y`, and those of
 `Desk.new` and `desk_keeps_secrets` held with the tally always shown as 7. README.md now says so.
+
+## 2027-01-08, at 4a80ad6
+A second look at the same code, where the first didn't look. No new bug. The keypad bug above is
+still there, and a byte that isn't UTF-8, such as a Latin-1 “é” (`E9`), leaves an offer standing in
+the same way. Each input below is at 80 by 24, after Enter has left the help.
+
+### For the owner to decide
+1. **Should the help say that only a recording's first album counts for “the track beside it”?**
+   README.md does, but the help says “on the album”, and a compilation's page is headed “Album” too.
+   In seed 69, press `gyn5y`, and open Best of Kit Novak on Albums. Blue Payphone is just before
+   Lighthouse Serenade, with a ✓ where that has its ✗. Naming it and playing Lighthouse Serenade
+   gives “Not the mix-up”, and no bonus. Of the 800 calls in seeds 0 to 99, 26 have such a track.
+2. **Should a search forgive look-alike characters?** In seed 1, `/` and a pasted “Nobody’s”, with a
+   curly apostrophe, finds nothing, where a straight one finds 35. Nor is “Canary Blues” found with
+   a no-break space. This goes with question 6 above.
+
+### What was tried
+The first two used a scratch program that prints what the game's own code makes of a seed. The rest
+was in the built program, on a pseudo-terminal.
+- Seeds 0 to 999,999 each made a show, with no panic or hang.
+- Seeds 0 to 49,999 passed a separate check of names, careers, covers, albums' tracks, one answer to
+  each request, 4 to 30 opening suspects, and NOTES.md's rules on subjects and kinds of mistake.
+- 111,000 random keys over 80 seeds, sent in bursts of up to 25, beside a separate model of the
+  game. On 12,000 screens, the rows' names, order, marks and counts, the highlight, the goodwill and
+  the tally all agreed with it.
+- The fullest screens: ten filters, a search, a mix-up, and a two-line offer or an ending. All fit.
+- 199 keys and sequences, during an offer and outside one, including Alt with each ASCII character,
+  and the arrows with modifiers. Ctrl-C is ignored within 50 ms of Esc, as README.md says of any key.
+- Drags, double and right clicks, the scroll bar, a held Esc, and a paste's marks split by a delay.
+- Odd `--seed` arguments, replaying a random show from its printed seed, `NO_COLOR`, other values of
+  `TERM`, pipes on either side, and closing the terminal.
