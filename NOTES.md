@@ -1,13 +1,5 @@
 # Notes
 
-## Open question
-**What should a caller with two or three sharp questions cost?** About one in seven has them (112 of
-the 800 in seeds 0 to 99). At the usual prices, hearing all their details would take 5 or 6 ♥, and
-they'd hang up, which rule 4 forbids. So rule 4 wins, on just the question that would break it: see
-the first of the other rules. That can make a last question free, though SPEC.md says that asking
-costs goodwill. Charging 2 ♥ for only a call's first sharp question would avoid that, but would
-depart from the usual prices sooner, and in more calls.
-
 ## Rules that must always hold
 1. **Every request has one answer.** Once I've heard all of a caller's details, exactly one
    recording fits all but one of them, and that's the record they want. It misses exactly one
