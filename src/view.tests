@@ -8,6 +8,7 @@ import ./library { RecordingId }
 const down = "\x1b[B"
 const left = "\x1b[D"
 const page_down = "\x1b[6~"
+const home = "\x1b[H"
 const end = "\x1b[F"
 const ctrl_h = "\x08"
 
@@ -1067,4 +1068,38 @@ test "in any order, with a wrong record or none, a question costs what the scree
     expect player.app.show.call().status == if hearts == 0 { :hung_up } else { :waiting }
     _ = player.types(if hearts == 0 { "n" } else { "gyn" })
   }
+}
+
+const record_warning = "If wrong, 2 ♥, and they'll hang up."
+
+// The screen's words with one space between them, so that they read on from row to row.
+fn unwrapped(screen: Str) -> Text { screen.replace("│", " ").words().list().join(" ") }
+
+test "with two hearts left, the offer of a wrong record warns, and then the caller hangs up" {
+  var player = Player(1)
+  offer = unwrapped(player.types("spy4y\tp"))
+  expect offer.contains("♥♥♡♡♡")
+  expect offer.ends_with("Play Alibi Serenade by The Crooked Lanterns? {record_warning} y/n")
+  screen = player.types("y")
+  expect screen.contains("Click.") and screen.contains(" 900 listeners")
+}
+
+test "the offer of the right record warns too, with two hearts but not with three" {
+  var player = Player(1)
+  play = "Play Canary Blues by The Wooden Postmen?"
+  early = player.types("spy" + down + "p")
+  expect early.contains("♥♥♥♡♡") and unwrapped(early).ends_with("{play} If wrong, 2 ♥. y/n")
+  late = player.types("n4y" + home + "p")
+  expect late.contains("♥♥♡♡♡") and unwrapped(late).ends_with("{play} {record_warning} y/n")
+  expect player.types("y").contains("1,400 listeners")
+}
+
+const fullest_offer =
+  "Play Canary Blues by The Wooden Postmen? {record_warning} You crossed it off. y/n"
+
+test "with one heart left, the reminder follows the warning" {
+  var player = Player(1)
+  offer = unwrapped(player.types("spy4y5yxp"))
+  expect offer.contains("♥♡♡♡♡") and offer.ends_with(fullest_offer)
+  expect player.types("y").contains("1,200 listeners")
 }
