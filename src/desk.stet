@@ -91,6 +91,14 @@ pub fn Desk.is_crossed_off(self, entry: Entry) -> Bool {
   entry is :recording(id) and @crossed_off.has(id)
 }
 
+// Whether the offer of this move has to warn that the caller may hang up.
+pub fn Desk.risks_hang_up(self, move: Move) -> Bool {
+  match move {
+    :ask(slot) => @goodwill <= @prices[slot]
+    :play(_) | :let_go => false
+  }
+}
+
 // The two calls have had the same questions and wrong records, with the same result.
 spec fn went_alike(one: Call, other: Call) -> Bool {
   one.asked == other.asked
@@ -134,6 +142,19 @@ pub fn question_costs_its_price(edit app: App, slot: Slot) -> Bool {
   desk = Desk(app)
   _ = app.press(:char('y'))
   app.show.call().goodwill == max(desk.goodwill - desk.prices[slot], 0)
+}
+
+// No caller hangs up unless the desk saw the risk in the offer that was accepted. Nor is there a
+// false alarm, except over a record that turns out to cost nothing.
+pub fn hang_ups_are_foreseen(edit app: App, move: Move) -> Bool {
+  proved require app.mode == :offering(:move(move))
+  claim result
+
+  is_risky = Desk(app).risks_hang_up(move)
+  is_free_record = move is :play(id)
+    and (id == app.show.call().request.answer or app.show.call().wrong_records.has(id))
+  _ = app.press(:char('y'))
+  if app.show.call().status == :hung_up { is_risky } else { is_free_record or not is_risky }
 }
 
 // While a caller is on the line, nothing on the desk depends on a secret.

@@ -93,11 +93,11 @@ fn key_line(desk: Desk) -> List<Run> {
 
 fn offer_text(desk: Desk, offer: Offer) -> Text {
   library = desk.library
+  is_risky = offer is :move(move) and desk.risks_hang_up(move)
   match offer {
     :move(:ask(slot)) => {
-      price = desk.prices[slot]
-      warning = if desk.goodwill <= price { " That's the last: they'll hang up." } else { "" }
-      "Ask “{question(desk.topics[slot])}” for {price} ♥?{warning}"
+      warning = if is_risky { " That's the last: they'll hang up." } else { "" }
+      "Ask “{question(desk.topics[slot])}” for {desk.prices[slot]} ♥?{warning}"
     }
     :move(:play(id)) => {
       recording = library.recordings[id]

@@ -4,6 +4,7 @@ import extra/tui { Key, Mods }
 import ./details { fits }
 import ./entries { Entry, Link }
 import ./library { RecordingId }
+import ./shows { Move, Show }
 
 const down = "\x1b[B"
 const left = "\x1b[D"
@@ -1102,4 +1103,39 @@ test "with one heart left, the reminder follows the warning" {
   offer = unwrapped(player.types("spy4y5yxp"))
   expect offer.contains("♥♡♡♡♡") and offer.ends_with(fullest_offer)
   expect player.types("y").contains("1,200 listeners")
+}
+
+fn hangs_up_after(take show: Show, move: Move) -> Bool {
+  show.make(move)
+  show.call().status == :hung_up
+}
+
+test "an offer warns just if it could end in a hang-up, and the right record's reads the same" (
+  seed: u64,
+) {
+  set_time_limit(120s)
+  var player = Player(seed), rng = random.new(seed)
+  for _ in 0..caller_count {
+    wrong_records =
+      player.app.show.library.recordings_where(_ => true).filter(id => id != player.answer())
+    for wrong in rng.sample(wrong_records, 6) {
+      if player.app.show.call().status != :waiting { break }
+      is_at_stake = hangs_up_after(player.app.show, :play(wrong))
+      ending = if is_at_stake { record_warning } else { "If wrong, 2 ♥." }
+      expect unwrapped(player.cues(player.answer())).ends_with("? {ending} y/n")
+      _ = player.types("n")
+      expect unwrapped(player.cues(wrong)).ends_with("? {ending} y/n")
+
+      // Either play that record, or turn to a question.
+      slot = 3 + rng.below(3)
+      if rng.below(3) > 0 and player.app.show.call().can_ask(slot) {
+        expect player.types("n{slot + 1}").contains("they'll hang up.")
+          == hangs_up_after(player.app.show, :ask(slot))
+      }
+
+      _ = player.types("y")
+    }
+
+    _ = player.types("n")
+  }
 }
