@@ -31,6 +31,8 @@
     record with a right mix-up named.
 16. **The notes and the offer always give the same price for a question,** and I never pay more than
     that.
+17. **No caller hangs up unless the offer that I accepted warned of it.** The warning never gives
+    away whether a record is right.
 
 ## Other rules
 - The sharp questions (the year, the act and the singer) usually cost 2 ♥, and the others 1 ♥. But
@@ -58,6 +60,8 @@
 - Goodwill is each caller's own, so one bad call doesn't end the show.
 - After a wrong record, a question can use up the last of the goodwill, and the offer warns of that.
   A 2 ♥ question can be asked with 1 ♥ left. It's still shown at 2 ♥, and takes the one.
+- With 2 ♥ or 1 ♥ left, the offer of any record, right or wrong, says "If wrong, 2 ♥, and they'll
+  hang up."
 - When a call ends, however it ends, the answer, the mistake and all six details are shown.
 - Filters apply to recordings. Artists, Albums and Singers list what's behind those that pass.
   Filters are cleared for each new caller.

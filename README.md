@@ -83,6 +83,9 @@ tally. The proofs don't rule out a crash or a hang.
   that you've heard nothing. The one exception is a third question that would take the last ♥ when
   you've played no wrong record. Its price is cut to leave 1 ♥, so it may be free. You pay a
   question's price, or all that's left if that's less.
+- **Warnings.** A caller hangs up only after an offer that the game had marked as a risk. It marks no
+  question or wrong record that would leave them on the line. That a marked offer says "they'll hang
+  up", and reads the same for the right record as for a wrong one, is only tested.
 - **Turns.** Callers come one at a time, with none skipped. Only `n` brings on the next, once a call
   is over, and the closing tally waits for all eight.
 - **The tally** is exactly 1,000, plus 200 for each ♥ that a delighted caller had left and 200 for

@@ -3,7 +3,7 @@
 import extra/tui { Key }
 import ./app { App, Mode }
 import ./browser { Browser }
-import ./calls { Call, Naming, Slot, Status }
+import ./calls { Call, Naming, Slot, Status, wrong_record_cost }
 import ./details { Detail, Topic }
 import ./dialogue { Caller, explanation, speech }
 import ./entries { Entry }
@@ -91,11 +91,12 @@ pub fn Desk.is_crossed_off(self, entry: Entry) -> Bool {
   entry is :recording(id) and @crossed_off.has(id)
 }
 
-// Whether the offer of this move has to warn that the caller may hang up.
+// Whether the offer of this move has to warn that the caller may hang up. Any record may be wrong.
 pub fn Desk.risks_hang_up(self, move: Move) -> Bool {
   match move {
     :ask(slot) => @goodwill <= @prices[slot]
-    :play(_) | :let_go => false
+    :play(_) => @goodwill <= wrong_record_cost
+    :let_go => false
   }
 }
 

@@ -102,10 +102,11 @@ fn offer_text(desk: Desk, offer: Offer) -> Text {
     :move(:play(id)) => {
       recording = library.recordings[id]
       artist = library.artists[recording.artist]
+      warning = if is_risky { ", and they'll hang up" } else { "" }
 
       // One line often hasn't room for both.
       reminder = if desk.is_crossed_off(:recording(id)) { "\nYou crossed it off." } else { "" }
-      "Play {recording.title} by {artist.name}? If wrong, {wrong_record_cost} ♥.{reminder}"
+      "Play {recording.title} by {artist.name}? If wrong, {wrong_record_cost} ♥{warning}.{reminder}"
     }
     :move(:let_go) => "Give up on {desk.caller.title}, and lose {listeners_lost} listeners?"
     :quit => "Leave the show?"
