@@ -1139,3 +1139,23 @@ test "an offer warns just if it could end in a hang-up, and the right record's r
     _ = player.types("n")
   }
 }
+
+const first_album_rule = "A recording's year, its sleeve and the track beside it go by its first album, never by a reissue."
+
+test "the help says that the first album is what counts, and still shows whole" {
+  var player = Player(1)
+  help = player.types("?")
+  expect unwrapped(help).contains(first_album_rule) and not help.contains("…")
+  for keys in "1-6,↑ ↓,Enter,Esc,Tab s,/,f c,x,m,p,g,? q".split(',') {
+    expect help.contains(" {keys.pad_end(6)}")
+  }
+}
+
+test "the track beside the answer on a reissue isn't the mix-up" {
+  var player = Player(69)
+  _ = player.types("gyn5y\t\t/Best of Kit Novak\r\r/Blue Payphone\r")
+  expect player.types("m").contains("Your mix-up: Blue Payphone by Kit Novak")
+  screen = player.plays_answer()
+  expect screen.contains("It was Lighthouse Serenade")
+  expect screen.contains("Not the mix-up") and screen.contains("1,700 listeners")
+}
