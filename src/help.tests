@@ -1,0 +1,81 @@
+// Takes the help at its word, and checks that the game agrees. The rules are read off the screen,
+// so one that's reworded needs a new reading here.
+import extra/term_ui as ui
+import ./app { App }
+import ./details { Detail, fits }
+import ./entries { Entry }
+import ./library { Library, RecordingId }
+import ./mixups { is_right_mixup }
+import ./view
+
+fn help_lines(edit app: App) -> List<Text> {
+  var session = ui.Session.new((80, 24))
+  frame = session.render((edit provider) => with ui.View = edit provider { view.draw(edit app) })
+  frame.text().lines().map(line => "{line.replace("│", "").trim()}")
+}
+
+fn linked(library: Library, entry: Entry, relations: [Str]) -> List<Entry> {
+  entry.links(library).filter(link => relations.has(link.relation)).map(link => link.entry)
+}
+
+fn tracks_beside(library: Library, id: RecordingId, album: Entry) -> List<Entry> {
+  tracks = album.links(library).filter(link => link.relation.starts_with("Track"))
+  at = tracks.find_where(link => link.entry == :recording(id)) else panic("it's on that album")
+  [at - 1, at + 1].filter_map(place => tracks.get(place)?.entry)
+}
+
+// The entries that one of the help's bullets describes, for this right recording.
+fn described(library: Library, id: RecordingId, bullet: Str) -> List<Entry> {
+  record = Entry.recording(id)
+  match bullet {
+    "another version of the song" => linked(library, record, ["Original", "Cover"])
+    "a reissue" => linked(library, record, ["Reissue"])
+    "the band's other singer" =>
+      linked(library, :artist(id.artist), ["Vocals"]).filter(entry => entry != :person(id.singer))
+    "the singer's former band" => library.career(id.singer)
+      .filter(((act, stint)) => stint.last_year < id.year and act != id.artist)
+      .filter(((act, _)) => not library.artists[act].is_solo())
+      .map(((act, _)) => Entry.artist(act))
+    "the track beside it on its first album" => tracks_beside(library, id, :album(id.album))
+    "the track beside it on the album" => linked(library, record, ["Album", "Reissue"])
+      .flat_map(album => tracks_beside(library, id, album))
+    else => panic("there's no reading of “{bullet}”")
+  }
+}
+
+test "whatever the help describes wins the bonus, if it has a ✓ for the wrong detail" (seed: u64) {
+  set_time_limit(120s)
+  var app = App(seed)
+  bullets = help_lines(edit app)
+    .flat_map(line => line.split_text("•").list()[1..].map(bullet => "{bullet.trim()}"))
+  expect bullets.size == 5
+
+  library = app.show.library.value
+  for call in app.show.calls {
+    request = call.request
+    marked = bullets
+      .flat_map(bullet => described(library, request.answer, bullet))
+      .filter(entry => entry.agrees_with(library, request.mistake.detail) == true)
+    expect not marked.is_empty() and marked.all(entry => is_right_mixup(library, request, entry))
+  }
+}
+
+fn fits_a_reissue(library: Library, id: RecordingId, detail: Detail) -> Bool {
+  library.reissues(id).any(album => detail == :year(album.year) or detail == :sleeve(album.sleeve))
+}
+
+test "going by the help, only the right recording fits five of the six details" (seed: u64) {
+  set_time_limit(120s)
+  var app = App(seed)
+  do_reissues_count = not help_lines(edit app).join(" ").contains("never by a reissue")
+  library = app.show.library.value
+  for call in app.show.calls {
+    for id: RecordingId, recording in library.recordings {
+      fitted = call.request.details.count(detail => {
+        fits(recording, detail) or (do_reissues_count and fits_a_reissue(library, id, detail))
+      })
+
+      expect if id == call.request.answer { fitted == 5 } else { fitted < 5 }
+    }
+  }
+}
