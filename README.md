@@ -14,8 +14,8 @@ work.
 ## How to play
 A caller has six details, and offers three. Only the right recording fits five of the six. The
 wrong detail belongs to another version of the song, the singer's former band, the band's other
-singer, the next track on the album or a reissue. A recording's year and sleeve are those of its
-first album. A reissue's are a mistake that a caller can make, and never a fit.
+singer, the track beside it on its first album or a reissue. A recording's year and sleeve are those
+of its first album. A reissue's are a mistake that a caller can make, and never a fit.
 
 Each row of the library has a ✓ or a ✗ for each detail that you've heard. Browsing is free. A caller
 has 5 ♥ of goodwill, and at none they hang up. Asking the year, the act or the singer costs 2 ♥, any
@@ -92,8 +92,8 @@ tally. The proofs don't rule out a crash or a hang.
   each call that won the bonus, less 100 for each caller lost. While a caller is on the line, the
   right record raises it. No other move does.
 - **Mistakes.** Each comes from another version of the song, a band that the singer had left, the
-  band's other singer, the track just before or after on the album, or a compilation that has it.
-  One or two links lead there from the right recording's page, and that entry gets a ✓ for the
+  band's other singer, the track just before or after on its first album, or a compilation that has
+  it. One or two links lead there from the right recording's page, and that entry gets a ✓ for the
   wrong detail. The links' labels, and that Enter is what follows one, are only tested.
 - **Marks and filters.** A recording gets a ✓ for each heard detail that it fits and a ✗ for each
   that it doesn't. The shelf of recordings has just those that fit every filter and the search.
@@ -120,6 +120,7 @@ passing that check. That the search for such requests finishes is only tested.
 - How the callers are lined up, that their six details are on six topics, that their words match the
   notes, and the screens. A simulated player who knows only what the screen says never plays a wrong
   record.
+- That the help's rules on the mix-up and on reissues are the game's.
 - That the drawing keeps secrets. A show is played beside a twin whose callers want other records,
   and their screens are compared.
 - The warning on a small terminal, that keys work at any size, and that a resize never costs

@@ -36,24 +36,23 @@ pub fn help_card() {
       ui.text("The mistake always comes from a link, the mix-up. They may be thinking of:")
       ui.text("""
           • another version of the song   • the singer's former band   • a reissue
-          • the band's other singer       • the track beside it on the album
+          • the band's other singer       • the track beside it on its first album
         """)
       ui.styled_text([
-        run("The mix-up has a "),
+        run("A recording's year, its sleeve and the track beside it go by its first album, "),
+        run("never by a reissue. The mix-up has a "),
         run("✓", good),
         run(" where the right recording has its "),
         run("✗", bad),
-        run(
-          ". Look one step on, too: at its singer's bands, its band's singers and its album's tracks."
-        ),
+        run(". Look also at its singer's bands, band's singers and album's tracks."),
       ])
+      ui.text(
+        "A caller has {full_goodwill} ♥ of goodwill. Asking the year, act or singer costs {sharp_question_cost} ♥, other questions {question_cost} ♥ and a wrong record {wrong_record_cost} ♥. "
+          + "All else is free. Questions alone never take the last ♥. "
+          + "The right record wins {listeners_per_goodwill} listeners for each ♥ left, and {mixup_bonus} more if you've named the mix-up. Losing a caller loses {listeners_lost}."
+      )
     })
 
-    ui.text(
-      "A caller has {full_goodwill} ♥ of goodwill. Asking the year, act or singer costs {sharp_question_cost} ♥, other questions {question_cost} ♥ and a wrong record {wrong_record_cost} ♥. "
-        + "All else is free. Questions alone never take the last ♥. "
-        + "The right record wins {listeners_per_goodwill} listeners for each ♥ left, and {mixup_bonus} more if you've named the mix-up. Losing a caller loses {listeners_lost}."
-    )
     half = key_guide.size / 2
     ui.row(
       () => for keys in key_guide.chunks(half) {

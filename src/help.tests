@@ -18,8 +18,8 @@ fn linked(library: Library, entry: Entry, relations: [Str]) -> List<Entry> {
   entry.links(library).filter(link => relations.has(link.relation)).map(link => link.entry)
 }
 
-fn tracks_beside(library: Library, id: RecordingId, album: Entry) -> List<Entry> {
-  tracks = album.links(library).filter(link => link.relation.starts_with("Track"))
+fn tracks_beside(library: Library, id: RecordingId) -> List<Entry> {
+  tracks = Entry.album(id.album).links(library).filter(link => link.relation.starts_with("Track"))
   at = tracks.find_where(link => link.entry == :recording(id)) else panic("it's on that album")
   [at - 1, at + 1].filter_map(place => tracks.get(place)?.entry)
 }
@@ -36,9 +36,7 @@ fn described(library: Library, id: RecordingId, bullet: Str) -> List<Entry> {
       .filter(((act, stint)) => stint.last_year < id.year and act != id.artist)
       .filter(((act, _)) => not library.artists[act].is_solo())
       .map(((act, _)) => Entry.artist(act))
-    "the track beside it on its first album" => tracks_beside(library, id, :album(id.album))
-    "the track beside it on the album" => linked(library, record, ["Album", "Reissue"])
-      .flat_map(album => tracks_beside(library, id, album))
+    "the track beside it on its first album" => tracks_beside(library, id)
     else => panic("there's no reading of “{bullet}”")
   }
 }
