@@ -1159,3 +1159,21 @@ test "the track beside the answer on a reissue isn't the mix-up" {
   expect screen.contains("It was Lighthouse Serenade")
   expect screen.contains("Not the mix-up") and screen.contains("1,700 listeners")
 }
+
+test "in a small terminal, the offer to give up shows whole, and n takes it away" {
+  var player = Player(1)
+  _ = player.resizes(each((80, 7), (40, 15), (40, 8), (30, 5)))
+  before = player.types("")
+  offer = player.types("g")
+  expect offer.starts_with(" {too_small}")
+  expect unwrapped(offer).ends_with("Give up on Walter, and lose 100 listeners? y/n")
+  expect player.types("n") == before and player.app.show.call().status == :waiting
+}
+
+test "in a small terminal, a record's offer shows with its warning and its reminder" {
+  var player = Player(1)
+  _ = player.resizes(each((40, 8), (30, 5)))
+  expect unwrapped(player.types("spy4y5yxp")).ends_with(fullest_offer)
+  _ = player.types("y")
+  expect player.resizes((80, 24)).contains("1,200 listeners")
+}
