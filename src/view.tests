@@ -941,17 +941,22 @@ test "the closing tally shows which calls won the bonus" {
     and screen.contains("The breakfast show is yours.")
 }
 
+// The recording whose title and act take the most room.
+fn Player.longest(self) -> RecordingId {
+  library = @app.show.library.value
+  library.recordings_where(_ => true).max_by(id => {
+    recording = library.recordings[id]
+    recording.title.size + library.artists[recording.artist].name.size
+  }) else panic("the library has recordings")
+}
+
 test "the longest names fit at 80 by 24, with six filters on and the reminder in an offer" (
   seed: u64,
 ) {
   set_time_limit(120s)
   var player = Player(seed)
   library = player.app.show.library.value
-  longest = library.recordings_where(_ => true).max_by(id => {
-    recording = library.recordings[id]
-    recording.title.size + library.artists[recording.artist].name.size
-  }) else panic("the library has recordings")
-
+  longest = player.longest()
   title = library.recordings[longest].title
   act = library.artists[library.recordings[longest].artist].name
   for _ in 0..caller_count {
@@ -1176,4 +1181,66 @@ test "in a small terminal, a record's offer shows with its warning and its remin
   expect unwrapped(player.types("spy4y5yxp")).ends_with(fullest_offer)
   _ = player.types("y")
   expect player.resizes((80, 24)).contains("1,200 listeners")
+}
+
+// Expects the offer that stands to show as it does with room to spare: whole from 40 by 8 up, and
+// otherwise at least its start and y/n.
+fn Player.expect_offer_shows(edit self, sizes: [(Int, Int)]) {
+  roomy = @resizes((200, 40))
+  offer = unwrapped(roomy.split_text("╯").last() else panic("there's always a last part"))
+  expect @app.mode is :offering(_) and offer.ends_with(" y/n")
+  for (columns, rows) in sizes {
+    screen = unwrapped(@resizes((columns, rows)))
+    expect screen.starts_with(if columns < 80 or rows < 24 { too_small } else { "● ON AIR" })
+    expect screen.contains(offer.first_bytes(25)) and screen.ends_with(" y/n")
+    expect columns < 40 or rows < 8 or screen.ends_with(offer)
+  }
+
+  _ = @resizes((80, 24))
+}
+
+test "every kind of offer is on the screen from 30 by 5 up, and whole from 40 by 8 up" (
+  seed: u64,
+  route: u8,
+  columns: u8,
+  rows: u8,
+) {
+  set_time_limit(120s)
+  sizes: List<(Int, Int)> = [(30, 5), (40, 8), (80, 24), (30 + columns % 70, 5 + rows % 25)]
+  var player = Player(seed)
+  longest = player.longest()
+  wrong_records = player.app.show.library
+    .recordings_where(_ => true)
+    .filter(id => id != player.answer() and id != longest)
+
+  // Each wrong record takes two hearts, so the last offers have their warnings.
+  for wrong in wrong_records[..3] {
+    _ = player.cues(longest)
+    player.expect_offer_shows(sizes)
+    _ = player.types("nmxp")
+    player.expect_offer_shows(sizes)
+
+    pages: List<Text> = ["", "\r", "123s", "\t", "f", "/xyz\r"]
+    _ = player.types("nx" + pages[route % pages.size])
+    for keys in ["4", "5", "6", "g", "q", "?q"] {
+      _ = player.types(keys)
+      player.expect_offer_shows(sizes)
+      _ = player.types("n")
+    }
+
+    _ = player.types("s")
+    _ = player.cues(wrong)
+    _ = player.types("y")
+  }
+
+  expect player.app.show.call().status == :hung_up
+}
+
+test "no width splits y/n or hides it" {
+  set_time_limit(120s)
+  var player = Player(1)
+  _ = player.types("spy4y")
+  _ = player.cues(player.longest())
+  _ = player.types(each("", "nxp", "n6", "ng"))
+  for columns in 30..=100 { player.expect_offer_shows([(columns, 5), (columns, 8)]) }
 }
