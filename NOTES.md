@@ -31,8 +31,9 @@
     record with a right mix-up named.
 16. **The notes and the offer always give the same price for a question,** and I never pay more than
     that.
-17. **No caller hangs up unless the offer that I accepted warned of it.** The warning never gives
-    away whether a record is right.
+17. **From 40 by 8 up, no caller hangs up unless the offer that I accepted warned of it.** The
+    warning never gives away whether a record is right.
+18. **From 30 by 5 up, an offer that stands is on the screen.**
 
 ## Other rules
 - The sharp questions (the year, the act and the singer) usually cost 2 ♥, and the others 1 ♥. But

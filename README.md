@@ -9,7 +9,9 @@ between them to work out what the caller has mixed up, and play the right one.
     tmp/main --seed 1       # the same show every time
 
 It needs a terminal of at least 80 by 24. In a smaller one, the top line says so, and the keys still
-work.
+work. An offer gets its room before the call and the library do. From 40 by 8 up, every offer shows
+whole, and from 30 by 5 up, at least its start and "y/n" do. Below that, `y` may accept an offer that
+you can't see.
 
 ## How to play
 A caller has six details, and offers three. Only the right recording fits five of the six. The
@@ -123,7 +125,7 @@ passing that check. That the search for such requests finishes is only tested.
 - That the help's rules on the mix-up and on reissues are the game's.
 - That the drawing keeps secrets. A show is played beside a twin whose callers want other records,
   and their screens are compared.
-- The warning on a small terminal, that keys work at any size, and that a resize never costs
-  goodwill, confirms an offer or changes a call.
+- The warning on a small terminal, how much of an offer shows there, that keys work at any size, and
+  that a resize never costs goodwill, confirms an offer or changes a call.
 - That a seed gives the same show from one version to the next. src/golden/seed_1.txt has seed 1's
   callers and their answers, and five seeds' libraries and callers are pinned by a hash.

@@ -15,6 +15,8 @@ import ./shows { caller_count }
 const min_columns = 80
 const min_rows = 24
 
+const yes_or_no = " y/n"
+
 pub fn draw(edit app: App) {
   // Of these, only the tally is given more than the desk, and it waits until every call is over.
   claim never uses ui.View except [
@@ -26,6 +28,7 @@ pub fn draw(edit app: App) {
     tally_card,
     call_panel,
     library_panel,
+    panels_and_offer,
     footer,
   ]
   claim before tally_card(shown) {
@@ -41,14 +44,35 @@ pub fn draw(edit app: App) {
     match app.mode {
       :help => help_card()
       :tally => tally_card(app)
-      else => {
-        call_panel(desk)
-        app.select(library_panel(desk))
-      }
+      :offering(offer) => app.select(panels_and_offer(desk, offer, columns, max(rows - 1, 1)))
+      else => app.select(panels(desk))
     }
 
-    footer(desk)
+    if desk.mode is not :offering(_) { footer(desk) }
   })
+}
+
+// Returns the row that's now selected.
+fn panels(desk: Desk) -> Size {
+  call_panel(desk)
+  library_panel(desk)
+}
+
+// The offer gets its rows first, and the panels get those that are left. Returns the row that's now
+// selected.
+fn panels_and_offer(desk: Desk, offer: Offer, columns: Size, rows: Size) -> Size {
+  lines = offer_lines(offer_text(desk, offer), max(columns - 2, 0), rows)
+  var selected = desk.browser.here.selected
+  ui.column(height: :fixed(rows - lines.size), () => { selected = panels(desk) })
+  ui.column(
+    padding: (1, 0),
+    () => for at, line in lines {
+      prompt = if at == lines.size - 1 { yes_or_no } else { "" }
+      ui.styled_text([run(line, accent), run(prompt, key_cap)], wraps: false)
+    },
+  )
+
+  selected
 }
 
 fn header(desk: Desk, is_too_small: Bool) {
@@ -76,7 +100,6 @@ fn key_line(desk: Desk) -> List<Run> {
     :help => keys([("Enter", "go to the phones"), ("q", "quit")])
     :tally => keys([("q", "sign off")])
     :searching => keys([("Enter", "keep the search"), ("Esc", "drop it")])
-    :offering(offer) => [run(offer_text(desk, offer), accent), run(" y/n", key_cap)]
     _ if desk.status != :waiting =>
       keys([("n", "next"), ("Enter", "open"), ("Esc", "back"), ("q", "quit")])
     else => keys([
@@ -89,6 +112,24 @@ fn key_line(desk: Desk) -> List<Run> {
       ("q", "quit"),
     ])
   }
+}
+
+// Wraps an offer so that y/n fits whole after its last line. Left to `ui`, a row could break at the
+// slash. An offer that needs more lines than it may have is cut short.
+fn offer_lines(text: Str, columns: Size, max_lines: Size) -> List<Text> {
+  var lines = List<Text>()
+  for row in tui.wrap([run(text)], columns) {
+    lines.push(row.map(part => part.text).join("").trim_end())
+  }
+
+  last_columns = max(columns - yes_or_no.size, 0)
+  if tui.display_width(lines[lines.size - 1]) > last_columns { lines.push("") }
+  if lines.size > max_lines {
+    rest = lines.split_off(max_lines - 1).join(" ")
+    lines.push(tui.truncate(rest, last_columns))
+  }
+
+  lines
 }
 
 fn offer_text(desk: Desk, offer: Offer) -> Text {

@@ -1244,3 +1244,14 @@ test "no width splits y/n or hides it" {
   _ = player.types(each("", "nxp", "n6", "ng"))
   for columns in 30..=100 { player.expect_offer_shows([(columns, 5), (columns, 8)]) }
 }
+
+test "an offer that's cut short says so, and leaves room for y/n" {
+  offer =
+    "Play Goodbye, Switchboard by The Accidental Satellites? {record_warning}\nYou crossed it off."
+  expect offer_lines(offer, 28, 4) == [
+    "Play Goodbye, Switchboard by",
+    "The Accidental Satellites?",
+    "If wrong, 2 ♥, and they'll",
+    "hang up. You crossed it…",
+  ]
+}
