@@ -1255,3 +1255,36 @@ test "an offer that's cut short says so, and leaves room for y/n" {
     "hang up. You crossed it…",
   ]
 }
+
+const no_break_space = "\u{a0}"
+
+test "a search forgives curly apostrophes, no-break spaces and spaces at its ends" {
+  var player = Player(1)
+  (shelf, search, found) = each(
+    ("", "Canary Blues ", "Recordings (5)"),
+    ("", " Canary Blues", "Recordings (5)"),
+    ("", "Canary{no_break_space}Blues", "Recordings (5)"),
+    ("", "Nobody’s", "Recordings (35)"),
+    ("", "Nobody‘s", "Recordings (35)"),
+    ("", "Canary ", "Recordings (9)"),
+    ("", " ", "Recordings (630)"),
+    ("", "Canary  Blues", "Recordings (0)"),
+    ("s", "Canary Blues ", "Suspects (2)"),
+  )
+  screen = player.types(shelf + "/" + each(search, pasted(search)))
+  expect screen.contains(found) and screen.contains("Name has: {search}_")
+}
+
+test "a search keeps the space that it ignores, and Backspace takes off one character" {
+  var player = Player(1)
+  for (keys, search, count) in [
+    ("/Canary ", "Canary ", 9),
+    ("B", "Canary B", 5),
+    ("\x7f\x7f", "Canary", 9),
+    ("’{no_break_space}\x7f", "Canary’", 0),
+    ("\x7f", "Canary", 9),
+  ] {
+    screen = player.types(keys)
+    expect screen.contains("Name has: {search}_") and screen.contains("Recordings ({count})")
+  }
+}
