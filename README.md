@@ -49,6 +49,9 @@ nothing. A perfect show ends with 10,600.
 | y | Confirms a question, a record, giving up or quitting. Any other key cancels |
 | ?, q | Shows the help, quits |
 
+A search ignores the case of A to Z, and spaces at either end. It takes ‘ and ’ for a straight
+apostrophe, and a no-break space for a space.
+
 Esc and another key within 50 ms can't be told from Alt, so they do no more than cancel an offer.
 
 For a first call, try seed 1. Press Enter, and then `s`. The first suspect fits everything, but it's
@@ -101,6 +104,8 @@ tally. The proofs don't rule out a crash or a hang.
   that it doesn't. The shelf of recordings has just those that fit every filter and the search.
   "Fits" means the same here as it does for the right record. Choosing a filter with `f`, the counts
   and the shelves of artists, albums and singers are only tested.
+- **Searches.** A recording fits a search that's plain ASCII, with no space at either end, just if its
+  title has that text in any case. What else a search forgives is only tested.
 - **Secrets.** While a caller is on the line, the game tells you only what they've said, which
   questions are left and which of the records that you've played were wrong. Nothing else gives away
   the answer, an unheard detail, which detail is wrong, what later callers want, or whether a

@@ -1,7 +1,7 @@
 // The state of the interface, and what each key does to it. Moving the selection is left to the
 // list that's on the screen.
 import extra/tui { Event, Key }
-import ./browser { Browser, Shelf, lists }
+import ./browser { Browser, Shelf, lists, sought }
 import ./calls { Slot, notes_add_no_misses }
 import ./dialogue { Caller, cast }
 import ./entries { Entry }
@@ -359,8 +359,8 @@ pub proof fn answer_is_a_suspect(app: App) {
   spec library = app.show.library.value
   spec answer = app.show.call().request.answer
   claim if app.browser.rows(library) returns rows {
-    lists(rows, :recording(answer)) == library.recordings[answer].title.lower_ascii()
-      .contains(app.browser.here.search.lower_ascii())
+    lists(rows, :recording(answer))
+      == library.recordings[answer].title.lower_ascii().contains(sought(app.browser.here.search))
   }
 
   notes_add_no_misses(

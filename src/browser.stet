@@ -66,6 +66,17 @@ pub fn Row.name(self, library: Library) -> Text {
   }
 }
 
+// What a search looks for in a name that's in lowercase. The library's names are all ASCII.
+pub fn sought(search: Str) -> Text {
+  // A search with nothing else to forgive is only put in lowercase.
+  claim if search.is_ascii() and not search.starts_with(" ") and not search.ends_with(" ") {
+    result == search.lower_ascii()
+  }
+
+  plain = search.replace("‘", "'").replace("’", "'").replace("\u{a0}", " ")
+  plain.trim_chars(" ").lower_ascii()
+}
+
 pub fn Browser.rows(self, library: Library) -> List<Row> {
   // An entry's page lists all of its links, unless the player is searching it.
   claim if @here.page is :entry(entry) and @here.search == "" {
@@ -77,7 +88,7 @@ pub fn Browser.rows(self, library: Library) -> List<Row> {
     every id: RecordingId, recording in library.recordings {
       lists(result, :recording(id))
         == (fits_all(library, id, @filters)
-          and recording.title.lower_ascii().contains(@here.search.lower_ascii()))
+          and recording.title.lower_ascii().contains(sought(@here.search)))
     }
   }
 
@@ -86,7 +97,7 @@ pub fn Browser.rows(self, library: Library) -> List<Row> {
     every id: RecordingId, recording in library.recordings {
       lists(result, :recording(id))
         == (is_suspect(library, id, @heard)
-          and recording.title.lower_ascii().contains(@here.search.lower_ascii()))
+          and recording.title.lower_ascii().contains(sought(@here.search)))
     }
   }
 
@@ -98,7 +109,7 @@ pub fn Browser.rows(self, library: Library) -> List<Row> {
     :values(topic) => values(library, topic, @filters)
   }
 
-  search = @here.search.lower_ascii()
+  search = sought(@here.search)
   rows.filter(row => row.name(library).lower_ascii().contains(search))
 }
 
