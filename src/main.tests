@@ -2,6 +2,7 @@
 import sockets { FakeSignals }
 import system { FakeEnv, FakeLog, FakeStdin, FakeStdout }
 import unix { FakeTerminal }
+import extra/tui
 
 with Env = FakeEnv.new(),
   Log = FakeLog.new(),
@@ -47,4 +48,27 @@ test "a resize brings the warning and takes it away, with no key pressed" {
 test "it says so if there's no terminal" {
   Terminal.attached = false
   expect main() == 1 and Log.lines.any(line => line.contains("can't use the terminal"))
+}
+
+// The keypad's 5 with Num Lock off, as two kinds of terminal send it, and a Latin-1 é.
+const unknown_keys: List<List<u8>> = [[0x1b, '[', 'E'], [0x1b, 'O', 'E'], [0xe9]]
+
+test "a key that the game doesn't know cancels an offer" {
+  run_as_written()
+  Stdin.after(1s, "\rg")
+  Stdin.after(2s, each(unknown_keys))
+  Stdin.after(each(2001ms, 5s), "yqy")  // An é may yet be the start of a longer character.
+  expect main() == 0 and Stdout.out.contains("Listener tally: 1,000.")
+}
+
+test "a key that the game doesn't know leaves a search as it was" {
+  run_as_written()
+  Stdin.after(1s, "\r/Canary")
+  Stdin.after(2s, each(unknown_keys))
+  Stdin.after(3s, "!")
+  Signals.after(4s, :term)
+  _ = main()
+  var screen = tui.Pane.new(80, 24, 0)
+  _ = screen.push(Stdout.out.cut_bytes("\x1b[?1049l").0)  // That's where it leaves the screen.
+  expect screen.frame(0).text().contains("Name has: Canary!_")
 }
