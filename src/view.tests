@@ -1288,3 +1288,40 @@ test "a search keeps the space that it ignores, and Backspace takes off one char
     expect screen.contains("Name has: {search}_") and screen.contains("Recordings ({count})")
   }
 }
+
+test "whatever a key sends, it cancels any offer unless it's y" (start: u8, bytes: List<u8>) {
+  set_time_limit(120s)
+  starts: List<Text> = ["", "\x1b", "\x1b[", "\x1bO", "\x1b[1;5"]
+  var parser = tui.InputParser.new(1024)
+  parser.push(concat([starts[start % starts.size], bytes.first_items(4)]))
+  parser.flush()
+
+  var player = Player(1)
+  before = player.app
+  while parser.next() is some(event) {
+    // The mouse and the terminal's reports aren't keys, and Ctrl-C ends the session.
+    if event is :mouse(_) | :focus_gained | :focus_lost | :answer(..) { continue }
+    if event is :key(:char('y'), :plain) | :key(:char('c'), :ctrl) { continue }
+    for offer in ["4", "p", "g", "q"] {
+      expect player.types(offer).contains(" y/n")
+      player.session.send_event(event)
+      expect not player.types("").contains(" y/n") and player.app == before
+    }
+  }
+}
+
+test "on every screen, an unknown key does no more than cancel an offer" {
+  var player = Player(1)
+  _ = player.types(each(routes))
+  var expected = copy player.app
+  if expected.mode is :offering(_) { _ = expected.press(:char('n')) }
+  _ = player.types("\x1b[E\x1bOE")
+  expect player.app == expected
+}
+
+test "an offer outlasts a change of focus, and a mouse that selects nothing" {
+  var player = Player(1)
+  offer = player.types("g")
+  expect player.types(each("\x1b[O\x1b[I", "\x1b[<35;20;18M", "\x1b[<0;20;1M\x1b[<0;20;1m"))
+    == offer
+}
