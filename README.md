@@ -53,6 +53,10 @@ A search ignores the case of A to Z, and spaces at either end. It takes ‘ and 
 apostrophe, and a no-break space for a space.
 
 Esc and another key within 50 ms can't be told from Alt, so they do no more than cancel an offer.
+A key that the game doesn't know does the same, though a byte that isn't UTF-8, such as a Latin-1
+"é", may take a second or the next key to be noticed. The game can't notice a key that the terminal
+keeps to itself or sends nothing for, such as Shift alone, or one that it sends as a report of the
+focus, the cursor or the mouse. Those leave an offer standing.
 
 For a first call, try seed 1. Press Enter, and then `s`. The first suspect fits everything, but it's
 a cover, so press `m` to name it. Move down to its original, and press `p` and `y`.

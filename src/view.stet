@@ -21,6 +21,7 @@ pub fn draw(edit app: App) {
   // Of these, only the tally is given more than the desk, and it waits until every call is over.
   claim never uses ui.View except [
     ui.intercept_keys,
+    ui.on_event,
     ui.quit,
     ui.with_size,
     header,
@@ -35,7 +36,9 @@ pub fn draw(edit app: App) {
     every call in shown.show.calls { call.status != :waiting }
   }
 
+  // A key that `ui` has no name for isn't intercepted, and comes along with the mouse's events.
   ui.intercept_keys(event => app.handle(event))
+  ui.on_event(event => event is :unknown(_) and app.handle(event))
   if app.mode == :quitting { return ui.quit() }
 
   desk = Desk(app)

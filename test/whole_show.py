@@ -60,6 +60,10 @@ assert code == 0 and "Listener tally: 2,800." in output, output[-500:]
 code, output = play("4", "\r4y5y6yspyqy")
 assert code == 0 and "Listener tally: 1,200." in output, output[-500:]
 
+# The keypad's 5 cancels the offer to give up.
+code, output = play("1", "\rg\x1b[Eyg\x1bOEyqy")
+assert code == 0 and "Listener tally: 1,000." in output, output[-500:]
+
 largest = str(2**64 - 1)
 code, output = play(largest, "\r" + "4y5y6ygyn" * 8 + "q")
 assert code == 0 and f"Listener tally: 200. For the same show, use --seed {largest}" in output
