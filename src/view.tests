@@ -1,7 +1,7 @@
 // A Session runs the view with no terminal.
 import random
 import extra/tui { Key, Mods }
-import ./details { fits }
+import ./details { Topic, fact, fits }
 import ./entries { Entry, Link }
 import ./library { RecordingId }
 import ./shows { Move, Show }
@@ -1324,4 +1324,32 @@ test "an offer outlasts a change of focus, and a mouse that selects nothing" {
   offer = player.types("g")
   expect player.types(each("\x1b[O\x1b[I", "\x1b[<35;20;18M", "\x1b[<0;20;1M\x1b[<0;20;1m"))
     == offer
+}
+
+test "the fullest screen fits 80 by 24, with every filter on and the longest offer" (seed: u64) {
+  set_time_limit(120s)
+  var player = Player(seed)
+  library = player.app.show.library.value
+  longest = player.longest()
+  for wrong in library
+      .recordings_where(_ => true)
+      .filter(id => id != player.answer() and id != longest)
+      .last_items(2) {
+    _ = player.cues(wrong)
+    _ = player.types("y")
+  }
+
+  for topic in Topic.all {
+    note = fact(library.recordings[longest], topic).note(library)
+    _ = player.types("f/{topic.name}\r\r/{note}\r\r")
+  }
+
+  expect player.app.browser.filters.size == Topic.all.size
+  for keys in ["/{library.recordings[longest].title}\rmxp", "n\r/ \rp"] {
+    screen = player.types(keys)
+    expect unwrapped(screen).ends_with("{record_warning} You crossed it off. y/n")
+    (call, _) = screen.cut_text("╰")
+    expect not call.contains("…") and not screen.contains("…─") and screen.count("╰") == 2
+    expect not player.selection().is_blank()
+  }
 }
