@@ -53,8 +53,8 @@
 - Ctrl-H does just what Backspace does, on every screen. Ctrl-C always quits, Ctrl-Z suspends and
   Ctrl-L redraws. Any other key that's held with Ctrl or Alt cancels an offer and is otherwise
   ignored, even in a search.
-- A search shows just as it was entered, with any spaces that it ignores, and Backspace takes off one
-  character. It forgives only what README.md lists, so two spaces inside a name find nothing.
+- A search shows just as it was entered, with any spaces that it ignores, and Backspace takes off
+  one character. It forgives only what README.md lists, so two spaces inside a name find nothing.
 - While a search is being typed, a paste adds its text to the end, and the search stays open. Line
   breaks, tabs and other control characters are left out, and so are the invisible marks that set
   the direction of text. Anywhere else, a paste only cancels an offer.

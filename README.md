@@ -10,8 +10,8 @@ between them to work out what the caller has mixed up, and play the right one.
 
 It needs a terminal of at least 80 by 24. In a smaller one, the top line says so, and the keys still
 work. An offer gets its room before the call and the library do. From 40 by 8 up, every offer shows
-whole, and from 30 by 5 up, at least its start and "y/n" do. Below that, `y` may accept an offer that
-you can't see.
+whole, and from 30 by 5 up, at least its start and "y/n" do. Below that, `y` may accept an offer
+that you can't see.
 
 ## How to play
 A caller has six details, and offers three. Only the right recording fits five of the six. The
@@ -92,9 +92,9 @@ tally. The proofs don't rule out a crash or a hang.
   that you've heard nothing. The one exception is a third question that would take the last ♥ when
   you've played no wrong record. Its price is cut to leave 1 ♥, so it may be free. You pay a
   question's price, or all that's left if that's less.
-- **Warnings.** A caller hangs up only after an offer that the game had marked as a risk. It marks no
-  question or wrong record that would leave them on the line. That a marked offer says "they'll hang
-  up", and reads the same for the right record as for a wrong one, is only tested.
+- **Warnings.** A caller hangs up only after an offer that the game had marked as a risk. It marks
+  no question or wrong record that would leave them on the line. That a marked offer says "they'll
+  hang up", and warns alike for the right record and a wrong one, is only tested.
 - **Turns.** Callers come one at a time, with none skipped. Only `n` brings on the next, once a call
   is over, and the closing tally waits for all eight.
 - **The tally** is exactly 1,000, plus 200 for each ♥ that a delighted caller had left and 200 for
@@ -108,8 +108,8 @@ tally. The proofs don't rule out a crash or a hang.
   that it doesn't. The shelf of recordings has just those that fit every filter and the search.
   "Fits" means the same here as it does for the right record. Choosing a filter with `f`, the counts
   and the shelves of artists, albums and singers are only tested.
-- **Searches.** A recording fits a search that's plain ASCII, with no space at either end, just if its
-  title has that text in any case. What else a search forgives is only tested.
+- **Searches.** A recording fits a search that's plain ASCII, with no space at either end, just if
+  its title has that text, whatever the case. What else a search forgives is only tested.
 - **Secrets.** While a caller is on the line, the game tells you only what they've said, which
   questions are left and which of the records that you've played were wrong. Nothing else gives away
   the answer, an unheard detail, which detail is wrong, what later callers want, or whether a

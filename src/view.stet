@@ -47,7 +47,7 @@ pub fn draw(edit app: App) {
     match app.mode {
       :help => help_card()
       :tally => tally_card(app)
-      :offering(offer) => app.select(panels_and_offer(desk, offer, columns, max(rows - 1, 1)))
+      :offering(offer) => app.select(panels_and_offer(desk, offer, columns, rows))
       else => app.select(panels(desk))
     }
 
@@ -64,9 +64,11 @@ fn panels(desk: Desk) -> Size {
 // The offer gets its rows first, and the panels get those that are left. Returns the row that's now
 // selected.
 fn panels_and_offer(desk: Desk, offer: Offer, columns: Size, rows: Size) -> Size {
-  lines = offer_lines(offer_text(desk, offer), max(columns - 2, 0), rows)
+  // It may use all but the header and the margins, and a terminal can be smaller than those.
+  room = max(rows - 1, 1)
+  lines = offer_lines(offer_text(desk, offer), max(columns - 2, 0), room)
   var selected = desk.browser.here.selected
-  ui.column(height: :fixed(rows - lines.size), () => { selected = panels(desk) })
+  ui.column(height: :fixed(room - lines.size), () => { selected = panels(desk) })
   ui.column(
     padding: (1, 0),
     () => for at, line in lines {
