@@ -80,7 +80,7 @@ test "while a search is typed, letters aren't commands" {
 // Finds a recording on the shelf by its title, and offers to play it.
 fn Player.cues(edit self, id: RecordingId) -> Text {
   library = @app.show.library
-  _ = @types("c/{library.recordings[id].title}\r")
+  _ = @types("c/{pasted(library.recordings[id].title)}\r")
   rows = @app.browser.rows(library.value)
   row = rows.find_where(row => row is :link(link) and link.entry == :recording(id))
   @types(down.repeat(row else panic("it isn't on the shelf")) + "p")
