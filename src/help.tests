@@ -1,17 +1,16 @@
 // Takes the help at its word, and checks that the game agrees. The rules are read off the screen,
 // so one that's reworded needs a new reading here.
-import extra/term_ui as ui
 import ./app { App }
 import ./details { Detail, fits }
 import ./entries { Entry }
 import ./library { Library, RecordingId }
 import ./mixups { is_right_mixup }
-import ./view
+import ./player { Player }
 
-fn help_lines(edit app: App) -> List<Text> {
-  var session = ui.Session.new((80, 24))
-  frame = session.render((edit provider) => with ui.View = edit provider { view.draw(edit app) })
-  frame.text().lines().map(line => "{line.replace("│", "").trim()}")
+// The lines of the help that a show opens with.
+fn help_lines(app: App) -> List<Text> {
+  var player = Player.of(app)
+  player.types("").lines().map(line => "{line.replace("│", "").trim()}")
 }
 
 fn linked(library: Library, entry: Entry, relations: [Str]) -> List<Entry> {
@@ -43,8 +42,8 @@ fn described(library: Library, id: RecordingId, bullet: Str) -> List<Entry> {
 
 test "whatever the help describes wins the bonus, if it has a ✓ for the wrong detail" (seed: u64) {
   set_time_limit(120s)
-  var app = App(seed)
-  bullets = help_lines(edit app)
+  app = App(seed)
+  bullets = help_lines(app)
     .flat_map(line => line.split_text("•").list()[1..].map(bullet => "{bullet.trim()}"))
   expect bullets.size == 5
 
@@ -64,8 +63,8 @@ fn fits_a_reissue(library: Library, id: RecordingId, detail: Detail) -> Bool {
 
 test "going by the help, only the right recording fits five of the six details" (seed: u64) {
   set_time_limit(120s)
-  var app = App(seed)
-  do_reissues_count = not help_lines(edit app).join(" ").contains("never by a reissue")
+  app = App(seed)
+  do_reissues_count = not help_lines(app).join(" ").contains("never by a reissue")
   library = app.show.library.value
   for call in app.show.calls {
     for id: RecordingId, recording in library.recordings {

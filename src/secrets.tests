@@ -1,16 +1,15 @@
 // Plays a show beside a twin, whose callers open with the same words but want other records. The
 // two screens have to match, colors and all, for as long as a caller is on the line.
 import random
-import extra/term_ui as ui
 import extra/tui { Run }
 import ./app { App }
 import ./calls { Call }
 import ./details { fact, misses }
 import ./library { Library, RecordingId }
 import ./mistakes { Mixup, possible_mistakes }
+import ./player { Player }
 import ./requests { Request }
 import ./shows { Show, caller_count }
-import ./view
 
 // The other fair requests that have the same opening and the same questions to ask.
 fn rivals(library: Library, request: Request) -> List<Request> {
@@ -50,15 +49,10 @@ fn twin_of(show: Show) -> Show {
   Show.of(show.seed, show.library, calls)
 }
 
-type Game { app: App, session: ui.Session }
-
-fn Game.new(show: Show) -> Game {
-  Game { app: App.of(show), session: ui.Session.new((80, 24)) }
-}
-
-fn Game.types(edit self, keys: Str) -> List<List<Run>> {
+// Returns the screen, with its colors, after these keys are typed.
+fn Player.sees_after(edit self, keys: Str) -> List<List<Run>> {
   @session.send_keys(keys)
-  @session.render((edit provider) => with ui.View = edit provider { view.draw(edit @app) }).runs()
+  @frame().runs()
 }
 
 // Whether y would end either call, or buy a detail in which they differ.
@@ -80,26 +74,27 @@ const actions = "1 2 3 4 5 6 p g x m qn f\r c /e\r ?\r \t \r \x1b \x1b[B"
 // Returns how many of the callers had a twin to be compared with.
 fn compare_screens(seed: u64) -> Int {
   show = Show(seed)
-  var game = Game(show), twin = Game(twin_of(show)), rng = random.new(seed), compared = 0
-  expect game.types("") == twin.types("")
+  var player = Player.of(App.of(show)), twin = Player.of(App.of(twin_of(show)))
+  var rng = random.new(seed), compared = 0
+  expect player.sees_after("") == twin.sees_after("")
 
   var lead_in = "\r"
   for turn in 0..caller_count {
     if show.calls[turn].request != twin.app.show.calls[turn].request {
-      expect game.types(lead_in) == twin.types(lead_in)
+      expect player.sees_after(lead_in) == twin.sees_after(lead_in)
       lead_in.clear()
 
       // Filtering by each pair of the opening details brings both answers into view.
       for keys in ["12", "23", "12", "s", "mx\x1b[Bmx", "c1"][..]
           + rng.sample(actions.split(' ').list(), 6) {
-        expect game.types(keys) == twin.types(keys)
-        if game.app.mode is :offering(_) {
-          reply = if would_tell(game.app, twin.app) { "n" } else { "y" }
-          expect game.types(reply) == twin.types(reply)
+        expect player.sees_after(keys) == twin.sees_after(keys)
+        if player.app.mode is :offering(_) {
+          reply = if would_tell(player.app, twin.app) { "n" } else { "y" }
+          expect player.sees_after(reply) == twin.sees_after(reply)
         }
       }
 
-      expect game.app.show.current == turn and game.app.show.call().status == :waiting
+      expect player.app.show.current == turn and player.app.show.call().status == :waiting
       compared += 1
     }
 

@@ -1,36 +1,10 @@
-// A Session runs the view with no terminal.
 import random
 import extra/tui { Key, Mods }
 import ./details { Topic, fact, fits }
 import ./entries { Entry, Link }
 import ./library { RecordingId }
+import ./player { Player, ctrl_h, down, end, home, left, page_down, pasted, unwrapped }
 import ./shows { Move, Show }
-
-const down = "\x1b[B"
-const left = "\x1b[D"
-const page_down = "\x1b[6~"
-const home = "\x1b[H"
-const end = "\x1b[F"
-const ctrl_h = "\x08"
-
-type Player { app: App, session: ui.Session }
-
-fn Player.new(seed: u64, size: (Int, Int) = (80, 24)) -> Player {
-  var player = Player { app: App(seed), session: ui.Session.new(size) }
-  expect player.types("").contains("How to play")
-  _ = player.types("\r")
-  player
-}
-
-// Returns the text on the screen after these keys are typed.
-fn Player.types(edit self, keys: Str) -> Text {
-  @session.send_keys(keys)
-  @frame().text()
-}
-
-fn Player.frame(edit self) -> tui.Frame {
-  @session.render((edit provider) => with ui.View = edit provider { draw(edit @app) })
-}
 
 test "Tab goes round the shelves" {
   var player = Player(1)
@@ -76,17 +50,6 @@ test "while a search is typed, letters aren't commands" {
   expect player.types("\x7f\x7f\x7fblues\r").contains(" Blues ")
   expect not player.session.has_quit()
 }
-
-// Finds a recording on the shelf by its title, and offers to play it.
-fn Player.cues(edit self, id: RecordingId) -> Text {
-  library = @app.show.library
-  _ = @types("c/{pasted(library.recordings[id].title)}\r")
-  rows = @app.browser.rows(library.value)
-  row = rows.find_where(row => row is :link(link) and link.entry == :recording(id))
-  @types(down.repeat(row else panic("it isn't on the shelf")) + "p")
-}
-
-fn Player.answer(self) -> RecordingId { @app.show.call().request.answer }
 
 test "a number filters by a detail that's been heard, and again takes it off" {
   var player = Player(1)
@@ -402,14 +365,9 @@ test "all that a caller says, and every note, fits on an 80 by 24 screen" (seed:
 
 const too_small = "Too small: needs 80 by 24"
 
-fn Player.resizes(edit self, size: (Int, Int)) -> Text {
-  @session.resize(size)
-  @types("")
-}
-
 test "the help and the first call say when the terminal is too small" {
   size = each((120, 12), (79, 24), (80, 23), (30, 5), (80, 24))
-  var player = Player { app: App(1), session: ui.Session.new(size) }
+  var player = Player.of(App(1), size)
   for keys in ["", "\r"] {
     expect player.types(keys).contains(too_small) == (size != (80, 24))
   }
@@ -471,7 +429,7 @@ test "no resize changes the game, even while an offer stands" (columns: u8, rows
   set_time_limit(120s)
   start = Player(1)
   for route in routes {
-    var player = Player { app: start.app, session: ui.Session.new((80, 24)) }
+    var player = Player.of(start.app)
     _ = player.types(route)
     before = player.app
     _ = player.resizes((columns, rows / 4))
@@ -516,9 +474,6 @@ test "Ctrl-H does just what Backspace does, on every screen" {
     expect one.app == other.app
   }
 }
-
-// The bytes that a terminal sends for a paste.
-fn pasted(text: Str) -> Text { "\x1b[200~{text}\x1b[201~" }
 
 test "a paste is added to the search without its line break, and typing goes on" {
   var player = Player(1)
@@ -588,7 +543,7 @@ test "outside a search, a paste only cancels an offer" {
 test "p doesn't take a recording from the page before" {
   var player = Player(1)
   expect player.types("123\r\r").contains("Artist: The Paper Badgers")
-  expect ui.highlighted_text(player.frame()).contains("Yvonne Tandy")
+  expect player.selection().contains("Yvonne Tandy")
   expect player.types("p").contains("Select a recording first.")
   expect player.types("y").contains("♥♥♥♥♥")
   expect player.types(left + "p").contains("Play Canary Blues by The Paper Badgers?")
@@ -601,7 +556,7 @@ test "p takes nothing while a filter is being chosen" {
 
 // The recording whose row is highlighted, going by the screen and not by the browser.
 fn Player.highlighted_recording(edit self) -> RecordingId? {
-  row = ui.highlighted_text(@frame())
+  row = @selection()
   library = @app.show.library.value
   found = library
     .recordings_where(recording => row.contains(" {recording.title.first_bytes(20)}"))
@@ -706,8 +661,6 @@ test "the wanted record is always a suspect, and in the end the only one" (seed:
   }
 }
 
-fn Player.selection(edit self) -> Text { ui.highlighted_text(@frame()) }
-
 test "hearing more leaves the selection on its suspect, or on the first if that's gone" {
   var player = Player(1)
   expect listed(player.types("s" + end + "5y"))[..2] == ["Canary Blues 1967", "Canary Blues 1970"]
@@ -731,7 +684,7 @@ test "the selection follows each suspect through any questions, on the list or a
       ("\r\r", "6y5y", left + left),
       ("f", "4ygy", left + left),
     ] {
-      var player = Player { app: start.app, session: ui.Session.new((80, 24)) }
+      var player = Player.of(start.app)
       player.app.select(at)
       _ = player.types(away + questions + back)
       browser = player.app.browser
@@ -767,7 +720,7 @@ test "x takes the recording that p would, on every screen" {
   _ = player.types(each(routes))
   if player.app.mode != :browsing or player.app.show.call().status != :waiting { return }
 
-  var other = Player { app: player.app, session: ui.Session.new((80, 24)) }
+  var other = Player.of(player.app)
   screen = player.types("x")
   _ = other.types("p")
   if other.app.mode is :offering(:move(:play(id))) {
@@ -883,23 +836,6 @@ test "a lost caller gives no bonus, and no verdict on the mix-up" {
   expect not screen.contains("ix-up")
 }
 
-// Finds an entry by its name on the shelf that `tabs` lead to from Suspects, and names it.
-fn Player.names(edit self, tabs: Size, name: Str, notes: Str = "") -> Text {
-  _ = @types("s" + "\t".repeat(tabs) + "/{name}\r")
-  for _ in @app.browser.rows(@app.show.library.value) {
-    if @selection().contains(notes) { return @types("m") }
-    _ = @types(down)
-  }
-
-  panic("{name} isn't on that shelf")
-}
-
-fn Player.plays_answer(edit self) -> Text {
-  _ = @types("s")
-  _ = @cues(@answer())
-  @types("y")
-}
-
 test "any version that has the wrong detail is right, whichever the caller had in mind" {
   var player = Player(6)
   expect player.types("").contains("Tomasz")
@@ -939,15 +875,6 @@ test "the closing tally shows which calls won the bonus" {
   expect screen.contains("A perfect show ends with 10,600.") and not screen.contains("…")
   expect screen.contains("Listener tally: 8,700")
     and screen.contains("The breakfast show is yours.")
-}
-
-// The recording whose title and act take the most room.
-fn Player.longest(self) -> RecordingId {
-  library = @app.show.library.value
-  library.recordings_where(_ => true).max_by(id => {
-    recording = library.recordings[id]
-    recording.title.size + library.artists[recording.artist].name.size
-  }) else panic("the library has recordings")
 }
 
 test "the longest names fit at 80 by 24, with six filters on and the reminder in an offer" (
@@ -1077,9 +1004,6 @@ test "in any order, with a wrong record or none, a question costs what the scree
 }
 
 const record_warning = "If wrong, 2 ♥, and they'll hang up."
-
-// The screen's words with one space between them, so that they read on from row to row.
-fn unwrapped(screen: Str) -> Text { screen.replace("│", " ").words().list().join(" ") }
 
 test "with two hearts left, the offer of a wrong record warns, and then the caller hangs up" {
   var player = Player(1)

@@ -1,0 +1,89 @@
+// The player that the tests of the screen share. A Session runs the view with no terminal.
+import extra/term_ui as ui
+import extra/tui
+import ./app { App }
+import ./library { RecordingId }
+import ./view
+
+pub const down = "\x1b[B"
+pub const left = "\x1b[D"
+pub const page_down = "\x1b[6~"
+pub const home = "\x1b[H"
+pub const end = "\x1b[F"
+pub const ctrl_h = "\x08"
+
+// The bytes that a terminal sends for a paste.
+pub fn pasted(text: Str) -> Text { "\x1b[200~{text}\x1b[201~" }
+
+// The screen's words with one space between them, so that they read on from row to row.
+pub fn unwrapped(screen: Str) -> Text { screen.replace("│", " ").words().list().join(" ") }
+
+pub data Player { app: App, session: ui.Session }
+
+// Starts a show, and leaves the help for the first call.
+pub fn Player.new(seed: u64, size: (Int, Int) = (80, 24)) -> Player {
+  var player = Player.of(App(seed), size)
+  expect player.types("").contains("How to play")
+  _ = player.types("\r")
+  player
+}
+
+// Takes up a game as it stands, with no key pressed.
+pub fn Player.of(take app: App, size: (Int, Int) = (80, 24)) -> Player {
+  Player { app, session: ui.Session.new(size) }
+}
+
+pub fn Player.frame(edit self) -> tui.Frame {
+  @session.render((edit provider) => with ui.View = edit provider { view.draw(edit @app) })
+}
+
+// Returns the text on the screen after these keys are typed.
+pub fn Player.types(edit self, keys: Str) -> Text {
+  @session.send_keys(keys)
+  @frame().text()
+}
+
+pub fn Player.resizes(edit self, size: (Int, Int)) -> Text {
+  @session.resize(size)
+  @types("")
+}
+
+// The text of the highlighted row.
+pub fn Player.selection(edit self) -> Text { ui.highlighted_text(@frame()) }
+
+pub fn Player.answer(self) -> RecordingId { @app.show.call().request.answer }
+
+// The recording whose title and act take the most room.
+pub fn Player.longest(self) -> RecordingId {
+  library = @app.show.library.value
+  library.recordings_where(_ => true).max_by(id => {
+    recording = library.recordings[id]
+    recording.title.size + library.artists[recording.artist].name.size
+  }) else panic("the library has recordings")
+}
+
+// Finds a recording on the shelf by its title, and offers to play it.
+pub fn Player.cues(edit self, id: RecordingId) -> Text {
+  library = @app.show.library
+  _ = @types("c/{pasted(library.recordings[id].title)}\r")
+  rows = @app.browser.rows(library.value)
+  row = rows.find_where(row => row is :link(link) and link.entry == :recording(id))
+  @types(down.repeat(row else panic("it isn't on the shelf")) + "p")
+}
+
+pub fn Player.plays_answer(edit self) -> Text {
+  _ = @types("s")
+  _ = @cues(@answer())
+  @types("y")
+}
+
+// Finds an entry by its name on the shelf that `tabs` lead to from Suspects, and names it.
+pub fn Player.names(edit self, tabs: Size, name: Str, notes: Str = "") -> Text {
+  _ = @types("s" + "\t".repeat(tabs) + "/{name}\r")
+  for _ in @app.browser.rows(@app.show.library.value) {
+    if @selection().contains(notes) { return @types("m") }
+    _ = @types(down)
+  }
+
+  panic("{name} isn't on that shelf")
+}
