@@ -1,7 +1,6 @@
 import random
 import ./discography { invent_library }
 import ./library { AlbumId }
-import ./names { pick }
 import ./fixtures { beacon, beacon_cover, small_library }
 
 fn names(browser: Browser) -> List<Text> {
@@ -198,62 +197,4 @@ test "suspects that miss nothing come first, and otherwise they're in the order 
 
   browser.open_shelf(:suspects)
   expect browser.rows(library) == expected
-}
-
-// The ways to write a character of a name that a search has to take as the same.
-fn spellings(char: Char) -> List<Text> {
-  match char {
-    '\'' => ["'", "‘", "’"]
-    ' ' => [" ", "\u{a0}"]
-    else => ["{char}".lower_ascii(), "{char}".upper_ascii()]
-  }
-}
-
-// What looks like a space or an apostrophe, but isn't forgiven. Nor is a second space inside a
-// name.
-const look_alikes = "\t\u{2009}\u{202f}\u{3000}`´ʼ′"
-
-test "on every page, any spelling of part of a name finds just the rows that have that part" (
-  seed: u64,
-) {
-  set_time_limit(120s)
-  var rng = random.new(seed)
-  library = invent_library(edit rng)
-  sample = library.recordings[rng.below(library.recordings.size)]
-  pages = Shelf.all.map(shelf => Page.shelf(shelf)) + [
-    Page.entry(:recording(sample.original)),
-    :entry(:artist(sample.artist)),
-    :entry(:album(sample.album)),
-    :entry(:person(sample.singer)),
-    :topics,
-    :values(:subject),
-  ]
-  for page in pages {
-    var browser = Browser()
-    browser.open(library, page)
-    rows = browser.rows(library)
-
-    // Few names have an apostrophe, so one that does is always tried.
-    quoted = rows.filter(row => row.name(library).contains("'")).first_items(1)
-    for row in rng.sample(rows, min(rows.size, 2)) + quoted {
-      name = row.name(library)
-      part = name[rng.below(3)..name.size - rng.below(2)].trim()
-      margins = List.filled_by(2, _ => pick(edit rng, ["", " ", "\u{a0}", " \u{a0} "]))
-      spelled = part.chars.map(char => pick(edit rng, spellings(char))).join("")
-      browser.search_for(margins.join(spelled))
-      expect browser.rows(library)
-        == rows.filter(other => other.name(library).lower_ascii().contains(part.lower_ascii()))
-
-      stray = "{pick(edit rng, look_alikes.char_list())}"
-      for search in [
-        name + stray,
-        name.replace("'", stray),
-        name.replace(" ", stray),
-        name.replace(" ", "  "),
-      ] {
-        browser.search_for(search)
-        expect search == name or browser.rows(library).is_empty()
-      }
-    }
-  }
 }

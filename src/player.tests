@@ -18,6 +18,14 @@ pub fn pasted(text: Str) -> Text { "\x1b[200~{text}\x1b[201~" }
 // The screen's words with one space between them, so that they read on from row to row.
 pub fn unwrapped(screen: Str) -> Text { screen.replace("│", " ").words().list().join(" ") }
 
+// The title and year in each row of a shelf of recordings.
+pub fn listed(screen: Str) -> List<Text> {
+  (_, some(rows)) = screen.cut_text(" Year Notes") else panic("it isn't a shelf of recordings")
+  rows.lines().filter(line => line.contains(" · ")).map(line => {
+    Text.from_chars(line.char_list()[9..35]).words().list().join(" ")
+  })
+}
+
 pub data Player { app: App, session: ui.Session }
 
 // Starts a show, and leaves the help for the first call.

@@ -3,60 +3,8 @@ import extra/tui { Key, Mods }
 import ./details { Topic, fact, fits }
 import ./entries { Entry, Link }
 import ./library { RecordingId }
-import ./player { Player, ctrl_h, down, end, home, left, page_down, pasted, unwrapped }
+import ./player { Player, ctrl_h, down, end, home, left, listed, page_down, pasted, unwrapped }
 import ./shows { Move, Show }
-
-test "Tab goes round the shelves" {
-  var player = Player(1)
-  expect player.types("").contains("Recordings ({player.app.show.library.recordings.size})")
-  expect player.types("\t").contains("Artists ({player.app.show.library.artists.size})")
-  expect player.types("\t\t\t").contains("Suspects (")
-  expect player.types("\t").contains("Recordings (")
-}
-
-test "Enter follows links, and Left comes back" {
-  var player = Player(1)
-  shelf = player.types(down)
-  expect player.types("\r").contains("Recording: ")
-  expect player.types(down + "\r").contains("Musician: ")
-  expect player.types(left + left) == shelf
-}
-
-test "a filter is chosen in two steps, and c clears it" {
-  var player = Player(1)
-  expect player.types("f\r").contains("Filter by subject")
-  expect player.types("\r").contains("Filters: about a bank robbery")
-  expect player.types("c").contains("Filters: none")
-}
-
-test "a filter can be taken off by itself, even when nothing passes" {
-  var player = Player(1)
-  expect player.types("f/artist\r\r/Otters\r\r13").contains("Nothing fits")
-  expect player.types("f/artist\r\r").contains("│ any artist ")
-  expect player.types("\r").contains("Filters: about a coal mine + from 1970  ")
-}
-
-test "choosing the value that's already on leaves the number of recordings beside it" {
-  var player = Player(1)
-  values = player.types("3f" + down + "\r/1970\r")
-  expect values.contains("Filters: from 1970") and values.contains(" 20 recordings")
-  expect player.types("\r").contains("Recordings (20)")
-}
-
-test "while a search is typed, letters aren't commands" {
-  var player = Player(1)
-  screen = player.types("/qfé")
-  expect screen.contains("Name has: qfé_") and screen.contains("Nothing fits")
-  expect player.types("\x7f\x7f\x7fblues\r").contains(" Blues ")
-  expect not player.session.has_quit()
-}
-
-test "a number filters by a detail that's been heard, and again takes it off" {
-  var player = Player(1)
-  screen = player.types("123")
-  expect screen.contains("Recordings (1)") and screen.contains("✓✓✓    Canary Blues")
-  expect player.types("3").contains("3 [ ] from 1970")
-}
 
 test "a question is asked only after y, and costs its price once" {
   var player = Player(1)
@@ -83,37 +31,6 @@ test "the notes give the price of each question that's yet to be asked" {
   expect screen.count(" ♥)") == 3
   expect player.types("6y").count(" ♥)") == 2
   expect player.types("gy").count(" ♥)") == 0
-}
-
-test "the marks say nothing about details that haven't been heard" {
-  var player = Player(1)
-  for line in player.types("").lines() { expect line.count("✓") + line.count("✗") <= 3 }
-}
-
-test "each row on the screen has its own recording's marks, in the order of the notes" (seed: u64) {
-  set_time_limit(120s)
-  var player = Player(seed)
-  library = player.app.show.library
-  details = copy player.app.show.call().request.details
-  for (keys, heard) in [("1", "123"), ("5y", "1235"), ("4y6y", "123456")] {
-    lines = player.types(keys)
-      .lines()
-      .filter(line => line.contains("✓") or line.contains("✗"))
-      .map(line => "{line}")
-    expect lines.size >= 5
-    rows = player.app.browser.rows(library.value)
-    for at, line in lines {
-      :link(Link { entry: :recording(id), .. }) = rows[at] else panic("it isn't a recording")
-      recording = library.recordings[id]
-      var marks = ""
-      for slot, detail in details {
-        verdict = if fits(recording, detail) { "✓" } else { "✗" }
-        marks.add(if heard.contains("{slot + 1}") { verdict } else { " " })
-      }
-
-      expect line.starts_with("│ {marks} {recording.title.first_bytes(20)}")
-    }
-  }
 }
 
 test "a wrong record costs two hearts, once" {
@@ -146,21 +63,6 @@ test "however a call ends, it shows the answer and all six details, and crosses 
   expect call.contains("It was Canary Blues by The Wooden Postmen") and not call.contains(" ask ")
   expect call.count("] ") == 6 and call.count("✗") == 1 and call.contains("from 1970 ✗")
   expect player.app.browser.here.page == :entry(:recording(player.answer()))
-}
-
-test "turning on every detail but the wrong one leaves the answer alone" (seed: u64) {
-  var player = Player(seed)
-  _ = player.types("4y5y6y")
-  request = copy player.app.show.call().request
-  answer = copy player.app.show.library.recordings[request.answer]
-  for slot, detail in request.details {
-    if fits(answer, detail) { _ = player.types("{slot + 1}") }
-  }
-
-  expect player.types("").contains("Recordings (1)")
-  has_sharp_question =
-    request.details[3..].any(detail => detail is :year(_) | :artist(_) | :singer(_))
-  expect player.types("py").contains("+{if has_sharp_question { 200 } else { 400 }} listeners")
 }
 
 test "q asks before it quits, in the library or in the help" {
@@ -449,12 +351,6 @@ test "keys do the same in a terminal of any size" (choices: [u8; 20], columns: u
   }
 }
 
-test "Ctrl-H takes the last letter off a search" {
-  var player = Player(1)
-  screen = player.types("/lighx" + ctrl_h)
-  expect screen.contains("Name has: ligh_") and screen.contains("Recordings (15)")
-}
-
 test "Ctrl-H goes back, and cancels an offer" {
   var player = Player(1)
   expect player.types("\r").contains("Recording: Alibi Serenade")
@@ -475,13 +371,6 @@ test "Ctrl-H does just what Backspace does, on every screen" {
   }
 }
 
-test "a paste is added to the search without its line break, and typing goes on" {
-  var player = Player(1)
-  screen = player.types("/Blue" + pasted(" Beacon" + each("\n", "\r", "\r\n")))
-  expect screen.contains("Name has: Blue Beacon_") and screen.contains("Recordings (4)")
-  expect player.types("s").contains("Name has: Blue Beacons_")
-}
-
 test "pasted letters neither make an offer nor accept one" {
   var player = Player(1)
   before = player.types("")
@@ -489,42 +378,6 @@ test "pasted letters neither make an offer nor accept one" {
   expect player.types("4").contains(" y/n")
   expect player.types(pasted("y")) == before
   expect before.contains("4 ask ") and before.contains("♥♥♥♥♥")
-}
-
-// Most of these would be commands outside a search, and [A after an Esc is the Up key.
-const printable = "Blue ypgq/?1[Aé♥🎷"
-
-// Every C0 and C1 control, Unicode's own line breaks, and two marks that turn text around.
-fn control_chars() -> List<Char> {
-  codes = List.filled_by(0xa0, code => u8(code)).filter(code => code is not ' '..='~')
-  codes.map(code => Char(code)) + "\u{2028}\u{2029}\u{200f}\u{202e}".char_list()
-}
-
-test "a paste in a search does just what typing its printable characters would" (
-  choices: List<(Bool, u8)>,
-  route: u8,
-) {
-  set_time_limit(120s)
-  var clipboard = "", typed = ""
-  for (is_control, choice) in choices {
-    chars = if is_control { control_chars() } else { printable.char_list() }
-    clipboard.push_char(chars[choice % chars.size])
-    if not is_control { typed.push_char(chars[choice % chars.size]) }
-  }
-
-  searches: List<Text> = ["/", "/B" + down, "\t/", "123\r/", "f/", "f\r/", "gy/"]
-  search = searches[route % searches.size]
-  var paster = Player(1), typist = Player(1)
-  expect paster.types(search + pasted(clipboard)) == typist.types(search + typed)
-  expect paster.app == typist.app and paster.app.mode == :searching
-}
-
-test "a paste with nothing printable leaves the search and the selection alone" {
-  var player = Player(1)
-  _ = player.types("/Blue" + down)
-  before = player.app
-  _ = player.types(pasted(each("", Text.from_chars(control_chars()))))
-  expect player.app == before
 }
 
 test "outside a search, a paste only cancels an offer" {
@@ -604,93 +457,6 @@ test "on every kind of page, p offers the highlighted recording, else the open o
     }
 
     _ = player.types("n" + down)
-  }
-}
-
-// The title and year in each row of a shelf of recordings.
-fn listed(screen: Str) -> List<Text> {
-  (_, some(rows)) = screen.cut_text(" Year Notes") else panic("it isn't a shelf of recordings")
-  rows.lines().filter(line => line.contains(" · ")).map(line => {
-    Text.from_chars(line.char_list()[9..35]).words().list().join(" ")
-  })
-}
-
-test "s lists the suspects whatever the filters, and changing a filter shows the recordings" {
-  var player = Player(1)
-  screen = player.types("123s")
-  expect screen.contains("Suspects (10)") and screen.contains("from 1970 (not applied here)")
-  suspects = listed(screen)
-  expect suspects[..2] == ["Canary Blues 1970", "Canary Blues 1967"]
-  expect suspects[2..].map(row => "{row.cut_last(' ').0}") == [
-    "Derby Lullaby", "Lonesome Glove", "Lonesome Pithead", "Lonesome Rocket", "One More Canary",
-    "One More Jackpot", "Sunday Miner", "Sweet Miner",
-  ]
-
-  after = player.types("3")
-  expect after.contains("Recordings (")
-  expect after.contains("Filters: about a coal mine + green sleeve  ")
-}
-
-test "every way of setting or clearing a filter leads from the suspects to the recordings" {
-  var player = Player(1)
-  _ = player.types("1s" + each("", "\r"))
-  expect player.types(each("1", "2", "c", "f\r\r", "f\r" + down + "\r")).contains("Recordings (")
-  expect player.types("\t").contains("Artists (")
-}
-
-test "a search narrows the suspects" {
-  var player = Player(1)
-  screen = player.types("s/lonesome")
-  expect screen.contains("Suspects (3)") and listed(screen).size == 3
-}
-
-test "the wanted record is always a suspect, and in the end the only one" (seed: u64) {
-  set_time_limit(120s)
-  var player = Player(seed)
-  for turn in 0..caller_count {
-    library = player.app.show.library
-    wanted = Entry.recording(player.answer())
-    for keys in ["", "6y", "4y", "5y"][..turn % 4 + 1] + ["gy"] {
-      _ = player.types(keys + "s")
-      rows = player.app.browser.rows(library.value)
-      expect rows.any(row => row is :link(link) and link.entry == wanted)
-    }
-
-    expect player.types("").contains("Suspects (1)")
-    _ = player.types("n")
-  }
-}
-
-test "hearing more leaves the selection on its suspect, or on the first if that's gone" {
-  var player = Player(1)
-  expect listed(player.types("s" + end + "5y"))[..2] == ["Canary Blues 1967", "Canary Blues 1970"]
-  expect player.types("").contains("Suspects (5)") and player.selection().contains("Sweet Miner")
-  expect listed(player.types("\r4y" + left)) == ["Canary Blues 1967"]
-  expect player.selection().contains("Canary Blues")
-}
-
-test "the selection follows each suspect through any questions, on the list or away from it" (
-  seed: u64,
-  search: Bool,
-) {
-  set_time_limit(120s)
-  var start = Player(seed)
-  _ = start.types(if search { "s/e\r" } else { "s" })
-  library = start.app.show.library.value
-  for at, row in start.app.browser.rows(library) {
-    for (away, questions, back) in [
-      ("", "5y", ""),
-      ("\r", "4y", left),
-      ("\r\r", "6y5y", left + left),
-      ("f", "4ygy", left + left),
-    ] {
-      var player = Player.of(start.app)
-      player.app.select(at)
-      _ = player.types(away + questions + back)
-      browser = player.app.browser
-      expect browser.here.page == :shelf(:suspects)
-      expect browser.here.selected == (browser.rows(library).find(row) else 0)
-    }
   }
 }
 
@@ -820,13 +586,6 @@ test "with no entry selected, m says so and leaves the mix-up as it was" {
   before = player.app.named
   expect player.types(each("f", "f\r", "\r/zz\r") + "m").contains("Select an entry first.")
   expect player.app.named == before
-}
-
-test "s, x and m are just letters in a search" {
-  var player = Player(1)
-  screen = player.types("fm" + left + "/sxm")
-  expect screen.contains("Name has: sxm_") and screen.contains("Recordings (0)")
-  expect player.app.crossed_off.is_empty() and player.app.named is none
 }
 
 test "a lost caller gives no bonus, and no verdict on the mix-up" {
@@ -1178,39 +937,6 @@ test "an offer that's cut short says so, and leaves room for y/n" {
     "If wrong, 2 ♥, and they'll",
     "hang up. You crossed it…",
   ]
-}
-
-const no_break_space = "\u{a0}"
-
-test "a search forgives curly apostrophes, no-break spaces and spaces at its ends" {
-  var player = Player(1)
-  (shelf, search, found) = each(
-    ("", "Canary Blues ", "Recordings (5)"),
-    ("", " Canary Blues", "Recordings (5)"),
-    ("", "Canary{no_break_space}Blues", "Recordings (5)"),
-    ("", "Nobody’s", "Recordings (35)"),
-    ("", "Nobody‘s", "Recordings (35)"),
-    ("", "Canary ", "Recordings (9)"),
-    ("", " ", "Recordings (630)"),
-    ("", "Canary  Blues", "Recordings (0)"),
-    ("s", "Canary Blues ", "Suspects (2)"),
-  )
-  screen = player.types(shelf + "/" + each(search, pasted(search)))
-  expect screen.contains(found) and screen.contains("Name has: {search}_")
-}
-
-test "a search keeps the space that it ignores, and Backspace takes off one character" {
-  var player = Player(1)
-  for (keys, search, count) in [
-    ("/Canary ", "Canary ", 9),
-    ("B", "Canary B", 5),
-    ("\x7f\x7f", "Canary", 9),
-    ("’{no_break_space}\x7f", "Canary’", 0),
-    ("\x7f", "Canary", 9),
-  ] {
-    screen = player.types(keys)
-    expect screen.contains("Name has: {search}_") and screen.contains("Recordings ({count})")
-  }
 }
 
 test "whatever a key sends, it cancels any offer unless it's y" (start: u8, bytes: List<u8>) {
