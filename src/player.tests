@@ -3,6 +3,7 @@ import extra/term_ui as ui
 import extra/tui
 import ./app { App }
 import ./library { RecordingId }
+import ./shows { caller_count }
 import ./view
 
 pub const down = "\x1b[B"
@@ -11,6 +12,68 @@ pub const page_down = "\x1b[6~"
 pub const home = "\x1b[H"
 pub const end = "\x1b[F"
 pub const ctrl_h = "\x08"
+
+// y is here three times, so that offers are often accepted.
+pub const any_keys: List<Str> = [
+  "1",
+  "2",
+  "3",
+  "4",
+  "5",
+  "6",
+  "p",
+  "g",
+  "n",
+  "y",
+  "y",
+  "y",
+  "f",
+  "c",
+  "s",
+  "x",
+  "m",
+  "/",
+  "?",
+  "e",
+  "é",
+  "\t",
+  "\r",
+  "\x1b",
+  "\x7f",
+  down,
+  left,
+  "\x1b[A",
+  page_down,
+  end,
+]
+
+// Keys that lead from the first call to each screen, and to each kind of page in the library.
+pub const routes: List<Text> = [
+  "",
+  "?",
+  "\t" + down,
+  "123\r",
+  "123\r\r",
+  "\t\t\r",
+  "\t\t\t\r",
+  "123s",
+  "sxp",
+  "sm",
+  "sm" + down + "py",
+  "123f",
+  "f\r",
+  "/Blue" + down,
+  "/Blue\r",
+  "/xyz\r",
+  "\tp",
+  "4",
+  "123\r" + down.repeat(6) + "p",
+  "g",
+  "q",
+  "4ypy",
+  "gy",
+  "gyn".repeat(caller_count),
+]
 
 // The bytes that a terminal sends for a paste.
 pub fn pasted(text: Str) -> Text { "\x1b[200~{text}\x1b[201~" }

@@ -1,9 +1,11 @@
 import random
 import extra/tui { Key, Mods }
-import ./details { Topic, fact, fits }
-import ./entries { Entry, Link }
+import ./details { Topic, fact }
+import ./entries { Entry }
 import ./library { RecordingId }
-import ./player { Player, ctrl_h, down, end, home, left, listed, page_down, pasted, unwrapped }
+import ./player {
+  Player, any_keys, ctrl_h, down, end, home, left, page_down, pasted, routes, unwrapped,
+}
 import ./shows { Move, Show }
 
 test "a question is asked only after y, and costs its price once" {
@@ -125,40 +127,6 @@ test "a show ends with a tally of every caller" {
   _ = player.types("q")
   expect player.session.has_quit()
 }
-
-// y is here three times, so that offers are often accepted.
-const any_keys: List<Str> = [
-  "1",
-  "2",
-  "3",
-  "4",
-  "5",
-  "6",
-  "p",
-  "g",
-  "n",
-  "y",
-  "y",
-  "y",
-  "f",
-  "c",
-  "s",
-  "x",
-  "m",
-  "/",
-  "?",
-  "e",
-  "é",
-  "\t",
-  "\r",
-  "\x1b",
-  "\x7f",
-  down,
-  left,
-  "\x1b[A",
-  page_down,
-  end,
-]
 
 test "each offer says what it is, and any key but y cancels it and does nothing else" {
   var player = Player(1)
@@ -283,34 +251,6 @@ test "the warning comes and goes with a resize, and the call is as it was" {
   expect not screen.contains(too_small)
   expect screen.contains("Filters: about a coal mine") and screen.contains("♥♥♥♥♥")
 }
-
-// Keys that lead from the first call to each screen, and to each kind of page in the library.
-const routes: List<Text> = [
-  "",
-  "?",
-  "\t" + down,
-  "123\r",
-  "123\r\r",
-  "\t\t\r",
-  "\t\t\t\r",
-  "123s",
-  "sxp",
-  "sm",
-  "sm" + down + "py",
-  "123f",
-  "f\r",
-  "/Blue" + down,
-  "/Blue\r",
-  "/xyz\r",
-  "\tp",
-  "4",
-  "123\r" + down.repeat(6) + "p",
-  "g",
-  "q",
-  "4ypy",
-  "gy",
-  "gyn".repeat(caller_count),
-]
 
 test "every screen starts with the whole warning if it's too small, and else with the name" {
   set_time_limit(120s)
@@ -458,150 +398,6 @@ test "on every kind of page, p offers the highlighted recording, else the open o
 
     _ = player.types("n" + down)
   }
-}
-
-test "a suspect that's crossed off keeps its place, and is counted while it's listed" {
-  var player = Player(1)
-  before = listed(player.types("s"))
-  screen = player.types(end + "x")
-  expect screen.contains("Suspects (10)   1 crossed off") and screen.contains("♥♥♥♥♥")
-  expect listed(screen) == before[..9] + ["⊘ {before[9]}"] and before[9].starts_with("Sweet Miner")
-
-  shorter = player.types("5y")
-  expect shorter.contains("Suspects (5)   1 crossed off")
-  expect listed(shorter)[2..].map(row => "{row.cut_last(' ').0}")
-    == ["One More Canary", "Sunday Miner", "⊘ Sweet Miner"]
-  expect player.selection().contains("⊘ Sweet Miner")
-  expect player.types("\r4y" + left).contains("Suspects (1)   0 crossed off")
-}
-
-test "x again restores a recording" {
-  var player = Player(1)
-  before = player.types("s")
-  expect player.types("x") != before and player.types("x") == before
-}
-
-test "x takes the recording that p would, on every screen" {
-  var player = Player(1)
-  _ = player.types(each(routes))
-  if player.app.mode != :browsing or player.app.show.call().status != :waiting { return }
-
-  var other = Player.of(player.app)
-  screen = player.types("x")
-  _ = other.types("p")
-  if other.app.mode is :offering(:move(:play(id))) {
-    expect player.app.crossed_off == [id] and player.app.mode == :browsing
-  } else {
-    expect player.app == other.app and screen.contains(other.app.notice)
-  }
-}
-
-test "with no recording in hand, x says so" {
-  var player = Player(1)
-  expect player.types(each("\t", "f", "s/zz\r") + "x").contains("Select a recording first.")
-}
-
-test "a recording that's crossed off is marked wherever it's listed, and on its own page" {
-  var player = Player(1)
-  expect player.types("s\rx").contains("Recording: Canary Blues (crossed off)")
-  on_page = "s\r"
-  route = each("s", "123", on_page + down + "\r", on_page + "/Private\r\r", "s" + down + "\r")
-  screen = player.types(route + "/Canary\r")
-  expect screen.count("⊘") == 1
-  expect screen.lines().any(line => line.contains("⊘ Canary Blues") and line.contains("1970"))
-}
-
-test "a wrong record is crossed off for good, and counts once" {
-  var player = Player(1)
-  screen = player.types("s" + each("", "x") + "py")
-  expect screen.contains("♥♥♥♡♡") and screen.contains("Suspects (10)   1 crossed off")
-  again = player.types("x")
-  expect again.contains("You've already played that one.") and again.contains("⊘ Canary Blues")
-  expect again.contains("1 crossed off")
-}
-
-test "a record that's crossed off can still be played, and the offer says that it was" {
-  var player = Player(1)
-  expect not player.types("s" + down + "p").contains("You crossed")
-  offer = player.types("nxp")
-  expect offer.contains("Play Canary Blues by The Wooden Postmen? If wrong, 2 ♥.")
-  expect offer.contains("You crossed it off. y/n")
-  expect player.types("y").contains("2,000 listeners")
-}
-
-test "once a call is over x does nothing, and the next starts with nothing crossed off" {
-  var player = Player(1)
-  ended = player.types("xgy" + each("", "f"))
-  before = player.app
-  expect player.types("x") == ended and player.app == before
-  expect not player.types("n").contains("⊘") and player.app.crossed_off.is_empty()
-}
-
-test "a right mix-up wins 200 more, even if it's a wrong record and the right one is crossed off" {
-  var player = Player(1)
-  expect player.types("spy").contains("♥♥♥♡♡")
-  named = "Canary Blues by The Paper Badgers (recording)"
-  expect player.types("m").contains("Your mix-up: {named}")
-  expect player.types(down + "xp").contains("You crossed it off.")
-  screen = player.types("y")
-  expect screen.contains("+800 listeners") and screen.contains("1,800 listeners")
-  expect screen.contains("Mix-up named: +200 for {named}")
-  expect not player.types("n").contains("ix-up") and player.app.named is none
-}
-
-test "m again withdraws the mix-up, and once the call is over m and x do nothing" {
-  var player = Player(1)
-  before = player.types("s")
-  expect player.types("mm") == before
-  screen = player.types(down + "py")
-  expect screen.contains("2,000 listeners") and not screen.contains("ix-up")
-
-  on_cover = player.types(down.repeat(3))
-  expect player.selection().contains("The Paper Badgers")
-  ended = player.app
-  for key in ["m", "x"] { expect player.types(key) == on_cover and player.app == ended }
-}
-
-test "an entry that only has a ✓ isn't the mix-up, and that costs nothing" {
-  var player = Player(1)
-  expect player.types("s\r" + down + down + "m").contains("Your mix-up: Private Mercies (album)")
-  expect player.selection().contains("·✓✓")
-  screen = player.types(down + "py")
-  expect screen.contains("Not the mix-up") and screen.contains("2,000 listeners")
-  expect player.types("m") == screen
-}
-
-test "m on another entry replaces the mix-up, which stays in view wherever the player goes" {
-  var player = Player(1)
-  expect player.types("sm\rm").contains("Your mix-up: The Paper Badgers (artist)")
-  _ = player.types(down + "m")
-  for keys in ["", "\t", "f", "\r", "1", "/a", "\r4", "y", "cpy", "?\r"] {
-    expect player.types(keys).contains("Your mix-up: Desmond Osei (musician)")
-  }
-}
-
-test "with no entry selected, m says so and leaves the mix-up as it was" {
-  var player = Player(1)
-  _ = player.types(each("", "m"))
-  before = player.app.named
-  expect player.types(each("f", "f\r", "\r/zz\r") + "m").contains("Select an entry first.")
-  expect player.app.named == before
-}
-
-test "a lost caller gives no bonus, and no verdict on the mix-up" {
-  var player = Player(1)
-  screen = player.types("sm" + each("gy", "py" + end + "py4y"))
-  expect screen.contains("-100 listeners") and screen.contains(" 900 listeners")
-  expect not screen.contains("ix-up")
-}
-
-test "any version that has the wrong detail is right, whichever the caller had in mind" {
-  var player = Player(6)
-  expect player.types("").contains("Tomasz")
-  _ = player.names(1, "Nobody's Jackpot", each("The Copper Umbrellas", "The Plastic Postmen"))
-  screen = player.plays_answer()
-  expect screen.contains("It was Nobody's Jackpot by Maxine Barrow")
-  expect screen.contains("Mix-up named: +200") and screen.contains("2,200 listeners")
 }
 
 test "the closing tally shows which calls won the bonus" {
@@ -837,15 +633,6 @@ test "the help says that the first album is what counts, and still shows whole" 
   for keys in "1-6,↑ ↓,Enter,Esc,Tab s,/,f c,x,m,p,g,? q".split(',') {
     expect help.contains(" {keys.pad_end(6)}")
   }
-}
-
-test "the track beside the answer on a reissue isn't the mix-up" {
-  var player = Player(69)
-  _ = player.types("gyn5y\t\t/Best of Kit Novak\r\r/Blue Payphone\r")
-  expect player.types("m").contains("Your mix-up: Blue Payphone by Kit Novak")
-  screen = player.plays_answer()
-  expect screen.contains("It was Lighthouse Serenade")
-  expect screen.contains("Not the mix-up") and screen.contains("1,700 listeners")
 }
 
 test "in a small terminal, the offer to give up shows whole, and n takes it away" {
