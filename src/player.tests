@@ -75,6 +75,8 @@ pub const routes: List<Text> = [
   "gyn".repeat(caller_count),
 ]
 
+pub const last_warning = "That's the last: they'll hang up."
+
 // The bytes that a terminal sends for a paste.
 pub fn pasted(text: Str) -> Text { "\x1b[200~{text}\x1b[201~" }
 

@@ -4,68 +4,10 @@ import ./details { Topic, fact }
 import ./entries { Entry }
 import ./library { RecordingId }
 import ./player {
-  Player, any_keys, ctrl_h, down, end, home, left, page_down, pasted, routes, unwrapped,
+  Player, any_keys, ctrl_h, down, end, home, last_warning, left, page_down, pasted, routes,
+  unwrapped,
 }
 import ./shows { Move, Show }
-
-test "a question is asked only after y, and costs its price once" {
-  var player = Player(1)
-  expect player.types("6").contains("Ask “Who was it by?” for 2 ♥? y/n")
-  expect player.types(each("n", "\r")).contains("♥♥♥♥♥")
-  screen = player.types("6y")
-  expect screen.contains("♥♥♥♡♡") and screen.contains("6 [ ] by The Wooden Postmen  ")
-  again = player.types("6")
-  expect again.contains("♥♥♥♡♡") and again.contains("6 [x] by The Wooden Postmen  ")
-  expect player.types("y").contains("♥♥♥♡♡")
-}
-
-test "the notes give the price of each question that's yet to be asked" {
-  var player = Player(1)
-  screen = player.types("")
-  for note in [
-    "4 ask Anything stand out? (1 ♥)",
-    "5 ask A man or a woman? (1 ♥)",
-    "6 ask Who was it by? (2 ♥)",
-  ] {
-    expect screen.contains(note)
-  }
-
-  expect screen.count(" ♥)") == 3
-  expect player.types("6y").count(" ♥)") == 2
-  expect player.types("gy").count(" ♥)") == 0
-}
-
-test "a wrong record costs two hearts, once" {
-  var player = Player(1)
-  expect player.types("123p").contains("Play Canary Blues by The Paper Badgers?")
-  screen = player.types("y")
-  expect screen.contains("♥♥♥♡♡") and screen.contains("That's not the one")
-  expect player.types("p").contains("You've already played that one.")
-  expect player.types("y").contains("♥♥♥♡♡")
-  expect player.types("\tp").contains("Select a recording first.")
-}
-
-test "the right record wins listeners and explains the mistake, and n takes the next call" {
-  var player = Player(1)
-  expect player.types("n").contains("Caller 1 of 8")
-  _ = player.cues(player.answer())
-  screen = player.types("y")
-  expect screen.contains("2,000 listeners") and screen.contains("It was Canary Blues by ")
-  next = player.types("n")
-  expect next.contains("Caller 2 of 8")
-    and next.contains("Filters: none")
-    and next.contains("♥♥♥♥♥")
-}
-
-test "however a call ends, it shows the answer and all six details, and crosses the wrong one" {
-  var player = Player(1)
-  right_record = "123\r" + down.repeat(3) + "py"
-  three_wrong_records = ("py" + down).repeat(3)
-  (call, _) = player.types(each(right_record, three_wrong_records, "gy")).cut_text("╰")
-  expect call.contains("It was Canary Blues by The Wooden Postmen") and not call.contains(" ask ")
-  expect call.count("] ") == 6 and call.count("✗") == 1 and call.contains("from 1970 ✗")
-  expect player.app.browser.here.page == :entry(:recording(player.answer()))
-}
 
 test "q asks before it quits, in the library or in the help" {
   var player = Player(1)
@@ -110,22 +52,6 @@ test "the help gives both prices, and says which questions cost more" {
   ] {
     expect help.contains(words)
   }
-}
-
-test "a show ends with a tally of every caller" {
-  var player = Player(1)
-  _ = player.types("gyn4y")
-  for _ in 1..caller_count {
-    _ = player.cues(player.answer())
-    _ = player.types("yn")
-  }
-
-  screen = player.types("")
-  expect screen.contains("Listener tally: 7,700") and screen.contains("This was seed 1.")
-  expect screen.count("delighted") == 7 and screen.count("let go") == 1
-  expect player.types("ngy1") == screen
-  _ = player.types("q")
-  expect player.session.has_quit()
 }
 
 test "each offer says what it is, and any key but y cancels it and does nothing else" {
@@ -400,38 +326,6 @@ test "on every kind of page, p offers the highlighted recording, else the open o
   }
 }
 
-test "the closing tally shows which calls won the bonus" {
-  var player = Player(1)
-  calls: List<(Size, Str, Str, Str, Str)> = [
-    (1, "Canary Blues", "The Paper Badgers", "", "2,200"),
-    (2, "The Electric Strangers", "", "4y", "3,200"),
-    (4, "Vera Emmet", "", "", "4,200"),
-    (1, "One More Ghost", "The Marble Arrows", "gy", "4,100"),
-    (0, "", "", "", "5,100"),
-    (4, "Yvonne Tandy", "", "", "6,300"),
-    (3, "Simply Sleepy Orchids", "", "", "7,500"),
-    (1, "Hey, Tightrope!", "Ray Lacey", "", "8,700"),
-  ]
-  for (tabs, name, act, keys, listeners) in calls {
-    if name != "" {
-      expect player.names(tabs, name, act).contains("Your mix-up: {name}")
-    }
-
-    _ = player.types(keys)
-    if keys != "gy" { _ = player.plays_answer() }
-    expect player.types("n").contains(" {listeners} listeners")
-  }
-
-  screen = player.types("")
-  expect screen.lines()
-      .filter(line => line.contains("★ bonus"))
-      .map(line => "{line.words().get(1) else ""}")
-    == ["Walter", "Hamish", "Priya", "Bev", "Sid"]
-  expect screen.contains("A perfect show ends with 10,600.") and not screen.contains("…")
-  expect screen.contains("Listener tally: 8,700")
-    and screen.contains("The breakfast show is yours.")
-}
-
 test "the longest names fit at 80 by 24, with six filters on and the reminder in an offer" (
   seed: u64,
 ) {
@@ -457,18 +351,6 @@ test "the longest names fit at 80 by 24, with six filters on and the reminder in
   }
 }
 
-const last_warning = "That's the last: they'll hang up."
-
-test "a sharp question after a wrong record leaves one heart to win with" {
-  var player = Player(1)
-  expect player.types("spy").contains("♥♥♥♡♡")
-  expect player.types("6").contains("for 2 ♥? y/n")
-  expect player.types("y").contains("♥♡♡♡♡")
-  _ = player.names(1, "Canary Blues", "The Paper Badgers")
-  screen = player.plays_answer()
-  expect screen.contains("+400 listeners") and screen.contains("1,400 listeners")
-}
-
 test "with two hearts or one, a sharp question warns, and then the caller hangs up" {
   var player = Player(1)
   (keys, hearts) = each(("4y", "♥♥♡♡♡"), ("s/Derby Lullaby\rpy", "♥♡♡♡♡"))
@@ -477,85 +359,6 @@ test "with two hearts or one, a sharp question warns, and then the caller hangs 
   screen = player.types("y")
   expect screen.contains("Click.") and screen.contains("♡♡♡♡♡")
   expect screen.contains(" 900 listeners")
-}
-
-test "one sharp question can leave a single suspect" {
-  var player = Player(1)
-  _ = player.plays_answer()
-  next = player.types("n")
-  expect next.contains("Hamish, a shepherd  ♥♥♥♥♥")
-  expect next.contains("6 ask What year was it? (2 ♥)")
-  screen = player.types("6ys")
-  expect screen.contains("♥♥♥♡♡") and screen.contains("Suspects (1)")
-  expect player.types("p").contains("Play Hotline Serenade by Connie Navarro?")
-  expect player.types("y").contains("2,600 listeners")
-}
-
-test "asking every question of seed 1 ends the show with 2,800" {
-  var player = Player(1)
-  for _ in 0..caller_count {
-    opening = player.types("")
-    is_noreen = opening.contains("Noreen, ")
-    expect opening.count("(2 ♥)") == (if is_noreen { 0 } else { 1 })
-    expect opening.count("(1 ♥)") == (if is_noreen { 3 } else { 2 })
-    expect opening.contains("Bev, ") == opening.contains("5 ask Who was singing? (2 ♥)")
-    expect player.types("4y5y6ys").contains("Suspects (1)")
-    expect player.types("py").contains(if is_noreen { "+400 listeners" } else { "+200 listeners" })
-    _ = player.types("n")
-  }
-
-  screen = player.types("")
-  expect screen.contains("Listener tally: 2,800")
-  expect screen.contains("A perfect show ends with 10,600.")
-}
-
-test "a caller with two sharp questions can be heard out, and the cut price is the one shown" {
-  var player = Player(4)
-  opening = player.types("")
-  expect opening.contains("5 ask Who was singing? (2 ♥)")
-  expect opening.contains("6 ask Who was it by? (2 ♥)")
-  (keys, number, words, price) =
-    each(("4y5y", "6", "Who was it by?", 1), ("5y6y", "4", "What color sleeve?", 0))
-  expect player.types(keys).contains("{number} ask {words} ({price} ♥)")
-  expect player.types(number).contains("Ask “{words}” for {price} ♥? y/n")
-  expect player.types("y").contains("♥♡♡♡♡")
-  expect player.types("spy").contains("+200 listeners")
-}
-
-test "in any order, with a wrong record or none, a question costs what the screen says" (
-  seed: u64,
-) {
-  set_time_limit(120s)
-  var player = Player(seed), rng = random.new(seed)
-  for _ in 0..caller_count {
-    var slots: List<Int> = [3, 4, 5], hearts = 5, has_slipped = false
-    rng.shuffle(edit slots)
-    slips_at = rng.below(6)
-    for turn, slot in slots {
-      if turn == slips_at {
-        _ = player.cues(RecordingId(if Int(player.answer()) == 0 { 1 } else { 0 }))
-        _ = player.types("y")
-        hearts = max(hearts - 2, 0)
-        has_slipped = true
-      }
-
-      if hearts == 0 { break }
-      words = question(player.app.show.call().request.details[slot].topic())
-      is_sharp = words is "What year was it?" | "Who was it by?" | "Who was singing?"
-      var price = if is_sharp { 2 } else { 1 }
-      if price >= hearts and not has_slipped { price = hearts - 1 }
-
-      offer = player.types("{slot + 1}")
-      warning = if price >= hearts { " {last_warning}" } else { "" }
-      expect offer.contains("{slot + 1} ask {words} ({price} ♥)")
-      expect offer.contains("Ask “{words}” for {price} ♥?{warning} y/n")
-      hearts = max(hearts - price, 0)
-      expect player.types("y").contains("  " + "♥".repeat(hearts) + "♡".repeat(5 - hearts))
-    }
-
-    expect player.app.show.call().status == if hearts == 0 { :hung_up } else { :waiting }
-    _ = player.types(if hearts == 0 { "n" } else { "gyn" })
-  }
 }
 
 const record_warning = "If wrong, 2 ♥, and they'll hang up."
