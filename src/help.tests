@@ -1,13 +1,59 @@
-// Takes the help at its word, and checks that the game agrees. The rules are read off the screen,
-// so one that's reworded needs a new reading here.
+// What the help says, and that the game agrees with it.
 import ./app { App }
 import ./details { Detail, fits }
 import ./entries { Entry }
 import ./library { Library, RecordingId }
 import ./mixups { is_right_mixup }
-import ./player { Player }
+import ./player { Player, unwrapped }
 
-// The lines of the help that a show opens with.
+test "the help fits the screen, and leaves the player where they were" {
+  var player = Player(1)
+  before = player.types("1\r")
+  help = player.types("?")
+  expect help.contains("give up on this caller") and not help.contains("…")
+  expect player.types("p") == before
+}
+
+test "the help teaches the suspects, crossing off and the mix-up, down to its last row" {
+  var player = Player(1)
+  help = player.types("?")
+  for words in [
+    "Suspects shelf lists all that miss at most one",
+    "Tab s next shelf, Suspects shelf",
+    "x     cross off, or restore",
+    "m     name the mix-up, or withdraw it",
+    "200 more if you've named the mix-up",
+    "? q   this page, quit",
+  ] {
+    expect help.contains(words)
+  }
+}
+
+test "the help gives both prices, and says which questions cost more" {
+  var player = Player(1)
+  help = player.types("?")
+  for words in [
+    "Asking the year, act or singer costs 2 ♥",
+    "other questions 1 ♥ and a wrong record 2 ♥",
+    "never take the last ♥",
+  ] {
+    expect help.contains(words)
+  }
+}
+
+const first_album_rule = "A recording's year, its sleeve and the track beside it go by its first album, never by a reissue."
+
+test "the help says that the first album is what counts, and still shows whole" {
+  var player = Player(1)
+  help = player.types("?")
+  expect unwrapped(help).contains(first_album_rule) and not help.contains("…")
+  for keys in "1-6,↑ ↓,Enter,Esc,Tab s,/,f c,x,m,p,g,? q".split(',') {
+    expect help.contains(" {keys.pad_end(6)}")
+  }
+}
+
+// The tests below take the help at its word. They read its rules off the screen, so one that's
+// reworded needs a new reading here.
 fn help_lines(app: App) -> List<Text> {
   var player = Player.of(app)
   player.types("").lines().map(line => "{line.replace("│", "").trim()}")

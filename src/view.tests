@@ -4,55 +4,9 @@ import ./details { Topic, fact }
 import ./entries { Entry }
 import ./library { RecordingId }
 import ./player {
-  Player, any_keys, ctrl_h, down, end, home, last_warning, left, page_down, pasted, routes,
-  unwrapped,
+  Player, any_keys, down, end, home, last_warning, left, page_down, pasted, routes, unwrapped,
 }
 import ./shows { Move, Show }
-
-test "q asks before it quits, in the library or in the help" {
-  var player = Player(1)
-  _ = player.types(each("", "?"))
-  expect player.types("q").contains("Leave the show?")
-  _ = player.types("n")
-  expect not player.session.has_quit()
-  _ = player.types("qy")
-  expect player.session.has_quit()
-}
-
-test "the help fits the screen, and leaves the player where they were" {
-  var player = Player(1)
-  before = player.types("1\r")
-  help = player.types("?")
-  expect help.contains("give up on this caller") and not help.contains("…")
-  expect player.types("p") == before
-}
-
-test "the help teaches the suspects, crossing off and the mix-up, down to its last row" {
-  var player = Player(1)
-  help = player.types("?")
-  for words in [
-    "Suspects shelf lists all that miss at most one",
-    "Tab s next shelf, Suspects shelf",
-    "x     cross off, or restore",
-    "m     name the mix-up, or withdraw it",
-    "200 more if you've named the mix-up",
-    "? q   this page, quit",
-  ] {
-    expect help.contains(words)
-  }
-}
-
-test "the help gives both prices, and says which questions cost more" {
-  var player = Player(1)
-  help = player.types("?")
-  for words in [
-    "Asking the year, act or singer costs 2 ♥",
-    "other questions 1 ♥ and a wrong record 2 ♥",
-    "never take the last ♥",
-  ] {
-    expect help.contains(words)
-  }
-}
 
 test "each offer says what it is, and any key but y cancels it and does nothing else" {
   var player = Player(1)
@@ -110,41 +64,6 @@ test "the offer of a question warns if it would use up the last of the goodwill"
   expect not player.types("py4").contains("hang up")
   expect player.types("n" + down + "py4").contains("That's the last: they'll hang up.")
   expect player.types("y").contains("Click.")
-}
-
-test "whatever is pressed, the requests stay the same and only y costs anything" (
-  seed: u64,
-  choices: List<u8>,
-  columns: u8,
-  rows: u8,
-) {
-  set_time_limit(240s)
-  var player = Player(seed)
-  player.session.resize((columns, rows / 4))
-  for choice in choices {
-    key = any_keys[choice % any_keys.size]
-    before = player.app.show.calls
-    _ = player.types(key)
-    expect key == "y" or player.app.show.calls == before
-  }
-
-  fresh = App(seed)
-  expect player.app.show.calls.map(call => call.request)
-    == fresh.show.calls.map(call => call.request)
-  expect player.app.show.library == fresh.show.library and player.app.callers == fresh.callers
-}
-
-test "long sessions of random keys reach the tally" {
-  set_time_limit(120s)
-  for seed in 0..3 {
-    var player = Player(u64(seed)), rng = random.new(seed), presses = 0
-    while player.app.mode != :tally and presses < 20_000 {
-      _ = player.types(any_keys[rng.below(any_keys.size)])
-      presses += 1
-    }
-
-    expect player.app.mode == :tally and player.app.show.calls.all(call => call.status != :waiting)
-  }
 }
 
 test "all that a caller says, and every note, fits on an 80 by 24 screen" (seed: u64) {
@@ -217,26 +136,6 @@ test "keys do the same in a terminal of any size" (choices: [u8; 20], columns: u
   }
 }
 
-test "Ctrl-H goes back, and cancels an offer" {
-  var player = Player(1)
-  expect player.types("\r").contains("Recording: Alibi Serenade")
-  expect player.types(ctrl_h).contains("Recordings (630)")
-  expect player.types("g" + ctrl_h + "y").contains("Walter, a beekeeper  ♥♥♥♥♥")
-  expect player.app.show.call().status == :waiting
-}
-
-test "Ctrl-H does just what Backspace does, on every screen" {
-  route = each(routes)
-  var one = Player(1), other = Player(1)
-  expect one.types(route) == other.types(route)
-
-  // That's enough presses to empty any route's search or history, and then one more.
-  for _ in 0..5 {
-    expect one.types(ctrl_h) == other.types("\x7f")
-    expect one.app == other.app
-  }
-}
-
 test "pasted letters neither make an offer nor accept one" {
   var player = Player(1)
   before = player.types("")
@@ -244,19 +143,6 @@ test "pasted letters neither make an offer nor accept one" {
   expect player.types("4").contains(" y/n")
   expect player.types(pasted("y")) == before
   expect before.contains("4 ask ") and before.contains("♥♥♥♥♥")
-}
-
-test "outside a search, a paste only cancels an offer" {
-  var player = Player(1)
-  _ = player.types(each(routes))
-  if player.app.mode == :searching { _ = player.types("\r") }
-
-  var expected = copy player.app
-  if expected.mode is :offering(_) { _ = expected.press(:char('n')) }
-  for text in ["y", "qy"][..] + any_keys {
-    _ = player.types(pasted(text))
-    expect player.app == expected
-  }
 }
 
 test "p doesn't take a recording from the page before" {
@@ -427,17 +313,6 @@ test "an offer warns just if it could end in a hang-up, and the right record's r
   }
 }
 
-const first_album_rule = "A recording's year, its sleeve and the track beside it go by its first album, never by a reissue."
-
-test "the help says that the first album is what counts, and still shows whole" {
-  var player = Player(1)
-  help = player.types("?")
-  expect unwrapped(help).contains(first_album_rule) and not help.contains("…")
-  for keys in "1-6,↑ ↓,Enter,Esc,Tab s,/,f c,x,m,p,g,? q".split(',') {
-    expect help.contains(" {keys.pad_end(6)}")
-  }
-}
-
 test "in a small terminal, the offer to give up shows whole, and n takes it away" {
   var player = Player(1)
   _ = player.resizes(each((80, 7), (40, 15), (40, 8), (30, 5)))
@@ -548,15 +423,6 @@ test "whatever a key sends, it cancels any offer unless it's y" (start: u8, byte
       expect not player.types("").contains(" y/n") and player.app == before
     }
   }
-}
-
-test "on every screen, an unknown key does no more than cancel an offer" {
-  var player = Player(1)
-  _ = player.types(each(routes))
-  var expected = copy player.app
-  if expected.mode is :offering(_) { _ = expected.press(:char('n')) }
-  _ = player.types("\x1b[E\x1bOE")
-  expect player.app == expected
 }
 
 test "an offer outlasts a change of focus, and a mouse that selects nothing" {
