@@ -1,7 +1,7 @@
 // Going round the shelves, following links, and the filters and marks.
 import ./details { fits }
 import ./entries { Link }
-import ./player { Player, down, left }
+import ./player { Player, down, left, right, unwrapped }
 
 test "Tab goes round the shelves" {
   var player = Player(1)
@@ -19,11 +19,37 @@ test "Enter follows links, and Left comes back" {
   expect player.types(left + left) == shelf
 }
 
+// How many links a page lists.
+fn link_count(screen: Str) -> Int {
+  (_, some(rows)) = screen.cut_text(" Notes ") else panic("it has no list of links")
+  rows.lines().count(line => line.starts_with("│") and not unwrapped(line).is_empty())
+}
+
+test "Right opens a page, and Esc drops the page's search before it goes back" {
+  var player = Player(1)
+  page = player.types("123" + right)
+  expect page.contains("Recording: Canary Blues") and link_count(page) == 7
+  expect link_count(player.types("/priv\r")) == 1
+  expect player.selection().contains("Private Mercies")
+  expect player.types("\x1b") == page
+
+  shelf = player.types("\x1b")
+  expect shelf.contains("Recordings (1)")
+  expect shelf.contains("Filters: about a coal mine + green sleeve + from 1970 ")
+}
+
 test "a number filters by a detail that's been heard, and again takes it off" {
   var player = Player(1)
   screen = player.types("123")
   expect screen.contains("Recordings (1)") and screen.contains("✓✓✓    Canary Blues")
   expect player.types("3").contains("3 [ ] from 1970")
+}
+
+test "setting or clearing a filter on Artists stays on that shelf" {
+  var player = Player(1)
+  expect player.types("\t1").contains("Artists (23)") and player.app.browser.here.selected == 0
+  expect unwrapped(player.selection()).starts_with("··· Cal Grady ")
+  expect player.types("c").contains("Artists (39)")
 }
 
 test "turning on every detail but the wrong one leaves the answer alone" (seed: u64) {
@@ -46,6 +72,12 @@ test "a filter is chosen in two steps, and c clears it" {
   expect player.types("f\r").contains("Filter by subject")
   expect player.types("\r").contains("Filters: about a bank robbery")
   expect player.types("c").contains("Filters: none")
+}
+
+test "f twice opens the filters once, so one Esc leaves them" {
+  var player = Player(1)
+  expect player.types("ff").contains("Filter ─")
+  expect player.types("\x1b").contains("Recordings (630)")
 }
 
 test "a filter can be taken off by itself, even when nothing passes" {

@@ -1,5 +1,5 @@
 // How a call ends, and the tally that closes the show.
-import ./player { Player, down }
+import ./player { Player, bottom_line, down, unwrapped }
 import ./shows { caller_count }
 
 test "the right record wins listeners and explains the mistake, and n takes the next call" {
@@ -38,6 +38,35 @@ test "a show ends with a tally of every caller" {
   expect player.types("ngy1") == screen
   _ = player.types("q")
   expect player.session.has_quit()
+}
+
+test "the tally tells a caller who hung up from those who were let go, and has no help" {
+  var player = Player(1)
+  screen = player.types("py" + down + "py" + down + "pyn" + "gyn".repeat(7))
+  expect unwrapped(screen).contains("╮ Walter Canary Blues ♡♡♡♡♡ hung up -100 Hamish ")
+  expect screen.count("hung up") == 1 and screen.count("let go") == 7
+  expect screen.contains(" 200 listeners") and screen.contains("Listener tally: 200 ")
+  expect bottom_line(screen) == "q sign off"
+  expect player.types("?") == screen
+}
+
+test "the verdict goes by the tally" {
+  (delighted, tally, verdict) = each(
+    (1, "1,300", "It's just you and the cleaner, and she has her own radio."),
+    (2, "2,400", "A loyal few stayed up. You can keep the slot, for now."),
+    (4, "4,600", "A good night's radio. Somebody has sent in a cake."),
+    (6, "6,800", "The switchboard is still lit up. The manager has learned your name."),
+    (7, "7,900", "The switchboard is still lit up. The manager has learned your name."),
+  )
+
+  var player = Player(1)
+  for turn in 0..caller_count {
+    _ = if turn < delighted { player.plays_answer() } else { player.types("gy") }
+    _ = player.types("n")
+  }
+
+  screen = player.types("")
+  expect screen.contains("Listener tally: {tally}") and screen.contains(verdict)
 }
 
 test "the closing tally shows which calls won the bonus" {

@@ -8,6 +8,7 @@ import ./view
 
 pub const down = "\x1b[B"
 pub const left = "\x1b[D"
+pub const right = "\x1b[C"
 pub const page_down = "\x1b[6~"
 pub const home = "\x1b[H"
 pub const end = "\x1b[F"
@@ -82,6 +83,10 @@ pub fn pasted(text: Str) -> Text { "\x1b[200~{text}\x1b[201~" }
 
 // The screen's words with one space between them, so that they read on from row to row.
 pub fn unwrapped(screen: Str) -> Text { screen.replace("│", " ").words().list().join(" ") }
+
+pub fn bottom_line(screen: Str) -> Text {
+  (screen.lines().last() else panic("the screen has rows")).trim()
+}
 
 // The title and year in each row of a shelf of recordings.
 pub fn listed(screen: Str) -> List<Text> {

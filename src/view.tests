@@ -4,7 +4,8 @@ import ./details { Topic, fact }
 import ./entries { Entry }
 import ./library { RecordingId }
 import ./player {
-  Player, any_keys, down, end, home, last_warning, left, page_down, pasted, routes, unwrapped,
+  Player, any_keys, bottom_line, down, end, home, last_warning, left, page_down, pasted, routes,
+  unwrapped,
 }
 import ./shows { Move, Show }
 
@@ -64,6 +65,31 @@ test "the offer of a question warns if it would use up the last of the goodwill"
   expect not player.types("py4").contains("hang up")
   expect player.types("n" + down + "py4").contains("That's the last: they'll hang up.")
   expect player.types("y").contains("Click.")
+}
+
+test "a record's line is sung above the caller's reply, until a question takes its place" {
+  var player = Player(1)
+  sung = "♪ Save me some daylight, I'm up at six ♪"
+  expect unwrapped(player.types("spy")).contains("{sung} “No, no. That's not the one")
+  screen = unwrapped(player.types("4y"))
+  expect not screen.contains(sung)
+  expect screen.contains("You: Anything stand out? “The strings come in at the end.”")
+}
+
+test "the bottom line has the keys for browsing, for a search and for a call that's over" {
+  var player = Player(1)
+  expect bottom_line(player.types(""))
+    == "1-6 detail  Enter open  Esc back  p play  f filter  ? all keys  q quit"
+
+  searching = player.types("/blue")
+  expect searching.contains("Recordings (64)")
+  expect bottom_line(searching) == "Enter keep the search  Esc drop it"
+  dropped = player.types("\x1b")
+  expect dropped.contains("Recordings (630)") and not dropped.contains("Name has:")
+
+  ended = player.types("gy")
+  expect ended.contains("“Oh. Well, thanks for trying.”")
+  expect bottom_line(ended) == "n next  Enter open  Esc back  q quit"
 }
 
 test "all that a caller says, and every note, fits on an 80 by 24 screen" (seed: u64) {
