@@ -76,7 +76,9 @@ pub const routes: List<Text> = [
   "gyn".repeat(caller_count),
 ]
 
+// The warnings, as the screen words them.
 pub const last_warning = "That's the last: they'll hang up."
+pub const record_warning = "If wrong, 2 ♥, and they'll hang up."
 
 // The bytes that a terminal sends for a paste.
 pub fn pasted(text: Str) -> Text { "\x1b[200~{text}\x1b[201~" }

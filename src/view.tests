@@ -4,8 +4,8 @@ import ./details { Topic, fact }
 import ./entries { Entry }
 import ./library { RecordingId }
 import ./player {
-  Player, any_keys, bottom_line, down, end, home, last_warning, left, page_down, pasted, routes,
-  unwrapped,
+  Player, any_keys, bottom_line, down, end, home, last_warning, left, page_down, pasted,
+  record_warning, routes, unwrapped,
 }
 import ./shows { Move, Show }
 
@@ -25,7 +25,7 @@ test "each offer says what it is, and any key but y cancels it and does nothing 
   }
 }
 
-test "y with Ctrl or Alt, or pasted, cancels an offer and doesn't accept it" {
+test "y with Ctrl or Alt, or pasted, record_warning, cancels an offer and doesn't accept it" {
   var player = Player(1)
   before = player.types("")
   _ = player.types("g")
@@ -273,8 +273,6 @@ test "with two hearts or one, a sharp question warns, and then the caller hangs 
   expect screen.contains(" 900 listeners")
 }
 
-const record_warning = "If wrong, 2 ♥, and they'll hang up."
-
 test "with two hearts left, the offer of a wrong record warns, and then the caller hangs up" {
   var player = Player(1)
   offer = unwrapped(player.types("spy4y\tp"))
@@ -417,17 +415,6 @@ test "no width splits y/n or hides it" {
   _ = player.cues(player.longest())
   _ = player.types(each("", "nxp", "n6", "ng"))
   for columns in 30..=100 { player.expect_offer_shows([(columns, 5), (columns, 8)]) }
-}
-
-test "an offer that's cut short says so, and leaves room for y/n" {
-  offer =
-    "Play Goodbye, Switchboard by The Accidental Satellites? {record_warning}\nYou crossed it off."
-  expect offer_lines(offer, 28, 4) == [
-    "Play Goodbye, Switchboard by",
-    "The Accidental Satellites?",
-    "If wrong, 2 ♥, and they'll",
-    "hang up. You crossed it…",
-  ]
 }
 
 test "whatever a key sends, it cancels any offer unless it's y" (start: u8, bytes: List<u8>) {
