@@ -77,6 +77,7 @@ pub const routes: List<Text> = [
 ]
 
 // The warnings, as the screen words them.
+pub const too_small = "Too small: needs 80 by 24"
 pub const last_warning = "That's the last: they'll hang up."
 pub const record_warning = "If wrong, 2 ♥, and they'll hang up."
 
