@@ -1,8 +1,8 @@
-// A library that's small enough to reason about by hand.
+// A library that's small enough to reason about by hand, and a way to go through any library.
+import ./entries { Entry }
 import ./library {
   Album, AlbumId, Artist, ArtistId, Library, Person, PersonId, Recording, RecordingId, Stint,
 }
-
 import ./mistakes { Mistake }
 import ./requests { Request }
 
@@ -136,4 +136,13 @@ pub fn cover_request() -> Request {
     ],
     mistake: Mistake { detail: :year(1965), source: :other_version(beacon) },
   }
+}
+
+// The hashes in seeds.tests depend on this order.
+pub fn all_entries(library: Library) -> List<Entry> {
+  var entries = library.recordings_where(_ => true).map(id => Entry.recording(id))
+  for id: AlbumId, _ in library.albums { entries.push(:album(id)) }
+  for id: ArtistId, _ in library.artists { entries.push(:artist(id)) }
+  for id: PersonId, _ in library.people { entries.push(:person(id)) }
+  entries
 }

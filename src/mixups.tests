@@ -1,18 +1,11 @@
 import ./details { Detail }
 import ./fixtures {
-  ada, ada_solo, beacon, beacon_cover, best_of, boxcar, herons, jalopy, ned, small_library,
+  ada, ada_solo, all_entries, beacon, beacon_cover, best_of, boxcar, herons, jalopy, ned,
+  small_library,
 }
-import ./library { AlbumId, ArtistId, Person, PersonId, Stint }
+import ./library { AlbumId, Person, PersonId, Stint }
 import ./mistakes { Mistake }
 import ./shows { Show }
-
-fn all_entries(library: Library) -> List<Entry> {
-  var entries = library.recordings_where(_ => true).map(id => Entry.recording(id))
-  for id: ArtistId, _ in library.artists { entries.push(:artist(id)) }
-  for id: AlbumId, _ in library.albums { entries.push(:album(id)) }
-  for id: PersonId, _ in library.people { entries.push(:person(id)) }
-  entries
-}
 
 // The right mix-ups, for a caller who has something else in mind altogether.
 fn right_ones(

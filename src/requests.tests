@@ -1,21 +1,22 @@
 import ./discography { invent_library }
-import ./fixtures { beacon, beacon_cover, small_library }
+import ./fixtures { ada, cover_request, small_library }
 
-fn cover_request(details: [Detail]) -> Request {
-  mistake = Mistake { detail: :year(1965), source: :other_version(beacon) }
-  Request { answer: beacon_cover, details: [mistake.detail] + details, mistake }
+// The request for the cover, with these details beside its wrong year.
+fn remembered_as(details: [Detail]) -> Request {
+  request = cover_request()
+  Request { ..request, details: [request.mistake.detail] + details }
 }
 
 test "a request is solvable only if no other recording comes as close" {
   library = small_library()
   shared: List<Detail> = [:subject(:lighthouse), :voice(:woman), :sound(:flute)]
-  expect is_solvable(library, cover_request(shared + [:genre(:soul), :pace(:steady)]))
+  expect is_solvable(library, remembered_as(shared + [:genre(:soul), :pace(:steady)]))
 
   // The original misses only the genre, so it ties.
-  expect not is_solvable(library, cover_request(shared + [:genre(:soul), :singer(fixtures.ada)]))
+  expect not is_solvable(library, remembered_as(shared + [:genre(:soul), :singer(ada)]))
 
   // The answer misses two.
-  expect not is_solvable(library, cover_request(shared + [:genre(:soul), :pace(:fast)]))
+  expect not is_solvable(library, remembered_as(shared + [:genre(:soul), :pace(:fast)]))
 }
 
 test "a library with no such link gives no request" {

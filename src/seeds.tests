@@ -4,8 +4,8 @@ import codec
 import sha256
 import ./app { App }
 import ./dialogue { explanation, question, speech }
-import ./entries { Entry }
-import ./library { Library, ArtistId, PersonId }
+import ./fixtures { all_entries }
+import ./library { Library }
 
 const seed_one: [u8] = embed "golden/seed_1.txt"
 
@@ -30,13 +30,8 @@ fn transcript(app: App) -> Text {
 
 // Every entry's page, with its links.
 fn catalog(library: Library) -> Text {
-  var entries = library.recordings_where(_ => true).map(id => Entry.recording(id))
-  for id in library.albums_where(_ => true) { entries.push(:album(id)) }
-  for id: ArtistId, _ in library.artists { entries.push(:artist(id)) }
-  for id: PersonId, _ in library.people { entries.push(:person(id)) }
-
   var pages = ""
-  for entry in entries {
+  for entry in all_entries(library) {
     pages.add("{entry.title(library)}: {entry.description(library)}\n")
     for link in entry.links(library) {
       pages.add("{link.relation}: {link.entry.title(library)}, {link.years}\n")
