@@ -153,7 +153,7 @@ pub fn explanation(library: Library, caller: Caller, request: Request) -> Text {
     }
     :former_band(id) => "{answer.singer.name}'s old band, {id.name}"
     :other_singer(id) => "the band with {id.name}, but this one has {answer.singer.name}"
-    :next_track(id) => "the track beside it, {id.title}"
+    :track_beside(id) => "the track beside it, {id.title}"
     :reissue(id) => "its {id.year} reissue on {id.title}"
   }
 

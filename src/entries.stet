@@ -245,7 +245,7 @@ spec fn leads_to(links: [Link], entry: Entry) -> Bool {
 
 pub spec fn entry_of(source: Source) -> Entry {
   match source {
-    :other_version(id) | :next_track(id) => :recording(id)
+    :other_version(id) | :track_beside(id) => :recording(id)
     :former_band(id) => :artist(id)
     :other_singer(id) => :person(id)
     :reissue(id) => :album(id)
@@ -258,7 +258,7 @@ spec fn first_stop(recording: Recording, source: Source) -> Entry {
     :other_version(_) | :reissue(_) => entry_of(source)
     :former_band(_) => :person(recording.singer)
     :other_singer(_) => :artist(recording.artist)
-    :next_track(_) => :album(recording.album)
+    :track_beside(_) => :album(recording.album)
   }
 }
 

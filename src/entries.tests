@@ -48,7 +48,7 @@ test "following the answer's links finds the mistaken detail" (seed: u64) {
       :reissue(id) => ([], :album(id))
       :former_band(id) => (["Singer"], :artist(id))
       :other_singer(id) => (["Artist"], :person(id))
-      :next_track(id) => (["Album"], :recording(id))
+      :track_beside(id) => (["Album"], :recording(id))
     }
 
     var links = Entry.recording(call.request.answer).links(library)

@@ -2,14 +2,14 @@
 import ./details { Detail, Topic, fact, fits }
 import ./library { AlbumId, ArtistId, Library, PersonId, Recording, RecordingId }
 
-pub type Mixup = other_version | former_band | other_singer | next_track | reissue
+pub type MistakeKind = other_version | former_band | other_singer | track_beside | reissue
 
 // Where a wrong detail came from.
 pub type Source =
   | other_version(RecordingId)  // a cover of the song, or its original
   | former_band(ArtistId)       // a band that the singer had left
   | other_singer(PersonId)      // who fronted the same band in other years
-  | next_track(RecordingId)     // the track before or after it on the album
+  | track_beside(RecordingId)   // the track just before or after it on its first album
   | reissue(AlbumId)            // a compilation that has it
 
 pub data Mistake { detail: Detail, source: Source }
@@ -38,7 +38,7 @@ pub spec fn comes_from_link(library: Library, id: RecordingId, mistake: Mistake)
         and artist.lineup.any(stint => stint.person == singer and stint.role == :vocals)
         and (mistake.detail == :singer(singer) or mistake.detail == :voice(person.voice))
     }
-    :next_track(track) => {
+    :track_beside(track) => {
       other = library.recordings.get(Int(track)) else return false
       album = library.albums.get(Int(recording.album)) else return false
       are_side_by_side(album.tracks, id, track) and fits(other, mistake.detail)
@@ -60,16 +60,16 @@ pub spec fn are_side_by_side(tracks: [RecordingId], one: RecordingId, other: Rec
 }
 
 // Every mistake of this kind that a caller could make about the recording. There may be none.
-pub fn possible_mistakes(library: Library, id: RecordingId, mixup: Mixup) -> List<Mistake> {
+pub fn possible_mistakes(library: Library, id: RecordingId, kind: MistakeKind) -> List<Mistake> {
   claim every mistake in result { comes_from_link(library, id, mistake) }
   claim every mistake in result { not fits(library.recordings[id], mistake.detail) }
 
   recording = library.recordings[id]
-  borrowed = match mixup {
+  borrowed = match kind {
     :other_version => from_other_versions(library, id)
     :former_band => from_former_bands(library, id)
     :other_singer => from_other_singers(library, id)
-    :next_track => from_next_tracks(library, id)
+    :track_beside => from_tracks_beside(library, id)
     :reissue => from_reissues(library, id)
   }
 
@@ -122,7 +122,7 @@ fn from_other_singers(library: Library, id: RecordingId) -> List<Mistake> {
   found
 }
 
-fn from_next_tracks(library: Library, id: RecordingId) -> List<Mistake> {
+fn from_tracks_beside(library: Library, id: RecordingId) -> List<Mistake> {
   claim every mistake in result { comes_from_link(library, id, mistake) }
 
   var found = List<Mistake>()
@@ -132,7 +132,7 @@ fn from_next_tracks(library: Library, id: RecordingId) -> List<Mistake> {
     track = if tracks[at] == id { tracks[at - 1] } else { tracks[at] }
     other = library.recordings[track]
     for topic in [Topic.subject, Topic.sound] {
-      found.push(Mistake { detail: fact(other, topic), source: :next_track(track) })
+      found.push(Mistake { detail: fact(other, topic), source: :track_beside(track) })
     }
   }
 

@@ -2,8 +2,8 @@ import ./fixtures {
   ada, ada_solo, beacon, beacon_cover, boxcar, herons, jalopy, ned, small_library,
 }
 
-fn wrong_details(id: RecordingId, mixup: Mixup) -> List<Detail> {
-  possible_mistakes(small_library(), id, mixup).map(mistake => mistake.detail)
+fn wrong_details(id: RecordingId, kind: MistakeKind) -> List<Detail> {
+  possible_mistakes(small_library(), id, kind).map(mistake => mistake.detail)
 }
 
 test "a cover and its original lend each other the details in which they differ" {
@@ -25,16 +25,16 @@ test "a band's singers are confused with each other" {
 }
 
 test "neighboring tracks run together, but only on one album" {
-  expect wrong_details(boxcar, :next_track) == [:subject(:lighthouse), :sound(:flute)]
-  expect wrong_details(jalopy, :next_track).is_empty()
+  expect wrong_details(boxcar, :track_beside) == [:subject(:lighthouse), :sound(:flute)]
+  expect wrong_details(jalopy, :track_beside).is_empty()
 }
 
 test "the track beside it is the one on the album's own list, and none further off" {
   var library = small_library()
   library.albums[0].tracks = [jalopy, boxcar, beacon, beacon_cover]
-  var sources = possible_mistakes(library, boxcar, :next_track).map(mistake => mistake.source)
+  var sources = possible_mistakes(library, boxcar, :track_beside).map(mistake => mistake.source)
   sources.dedup()
-  expect sources == [:next_track(jalopy), :next_track(beacon)]
+  expect sources == [:track_beside(jalopy), :track_beside(beacon)]
 }
 
 test "a singer's earlier solo act isn't her former band" {

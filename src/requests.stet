@@ -2,7 +2,7 @@
 import random { Rng }
 import ./details { Detail, Topic, fact, fits, misses }
 import ./library { Library, Recording, RecordingId }
-import ./mistakes { Mistake, Mixup, comes_from_link, possible_mistakes }
+import ./mistakes { Mistake, MistakeKind, comes_from_link, possible_mistakes }
 import ./names { pick }
 
 pub const detail_count = 6
@@ -45,7 +45,7 @@ pub spec fn is_fair(library: Library, request: Request) -> Bool {
 // `slips_early`, the mistake is among the opening details.
 pub fn compose(
   library: Library,
-  mixup: Mixup,
+  kind: MistakeKind,
   slips_early: Bool,
   earlier: [Request],
   edit rng: Rng,
@@ -55,7 +55,7 @@ pub fn compose(
   for _ in 0..attempts {
     answer = RecordingId(rng.below(library.recordings.size))
     recording = library.recordings[answer]
-    possible = possible_mistakes(library, answer, mixup)
+    possible = possible_mistakes(library, answer, kind)
     if possible.is_empty() { continue }
 
     mistake = possible[rng.below(possible.size)]

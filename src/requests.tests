@@ -28,9 +28,9 @@ test "a library with no such link gives no request" {
 test "every kind of mistake can be composed, early or late" (seed: u64) {
   var rng = random.new(seed)
   library = invent_library(edit rng)
-  for mixup in Mixup.all {
+  for kind in MistakeKind.all {
     for slips_early in [true, false] {
-      request = compose(library, mixup, slips_early, [], edit rng) else panic("none was found")
+      request = compose(library, kind, slips_early, [], edit rng) else panic("none was found")
       topics = request.details.map(detail => detail.topic())
       expect topics[0] == :subject and Set.of(topics).size == 6
       expect not (topics.has(:singer) and topics.has(:voice))

@@ -6,7 +6,7 @@ import ./app { App }
 import ./calls { Call }
 import ./details { fact, misses }
 import ./library { Library, RecordingId }
-import ./mistakes { Mixup, possible_mistakes }
+import ./mistakes { MistakeKind, possible_mistakes }
 import ./player { Player }
 import ./requests { Request }
 import ./shows { Show, caller_count }
@@ -17,7 +17,7 @@ fn rivals(library: Library, request: Request) -> List<Request> {
   var found = List<Request>()
   for answer: RecordingId, recording in library.recordings {
     if answer == request.answer or misses(recording, opening) > 1 { continue }
-    for mistake in Mixup.all.flat_map(mixup => possible_mistakes(library, answer, mixup)) {
+    for mistake in MistakeKind.all.flat_map(kind => possible_mistakes(library, answer, kind)) {
       details = request.details.map(detail => {
         if detail.topic() == mistake.detail.topic() {
           mistake.detail

@@ -6,7 +6,7 @@ import ./calls {
 import ./discography { invent_library }
 import ./entries { Entry }
 import ./library { Library, RecordingId }
-import ./mistakes { Mixup }
+import ./mistakes { MistakeKind }
 import ./mixups { explains, is_right_mixup }
 import ./requests { Request, compose, is_fair, opening_count }
 
@@ -109,14 +109,14 @@ fn line_up_callers(library: Library, edit rng: Rng) -> List<Call>? {
   claim if result is some(calls) { are_ready(library, calls) }
 
   // The first caller teaches the game with a cover. Every kind of mistake follows.
-  var later = Mixup.all[..] + [Mixup.other_version, Mixup.former_band]
+  var later = MistakeKind.all[..] + [MistakeKind.other_version, MistakeKind.former_band]
   rng.shuffle(edit later)
-  mixups = [Mixup.other_version] + later
+  kinds = [MistakeKind.other_version] + later
 
   var requests = List<Request>()
   for turn in 0..caller_count {
     slips_early = turn == 0 or rng.below(4) > 0
-    requests.push(try compose(library, mixups[turn], slips_early, requests, edit rng))
+    requests.push(try compose(library, kinds[turn], slips_early, requests, edit rng))
   }
 
   requests.map(request => Call(request))

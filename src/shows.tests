@@ -19,11 +19,11 @@ test "each caller wants a different song, which alone fits all but one detail" (
   }
 }
 
-table mixup_of(source: Source) -> Mixup {
+table kind_of(source: Source) -> MistakeKind {
   :other_version(_) => :other_version
   :former_band(_)   => :former_band
   :other_singer(_)  => :other_singer
-  :next_track(_)    => :next_track
+  :track_beside(_)  => :track_beside
   :reissue(_)       => :reissue
 }
 
@@ -31,7 +31,8 @@ test "a show opens with two versions confused, and then has every kind of mistak
   requests = requests_of(Show(seed))
   first = requests[0]
   expect first.mistake.source is :other_version(_) and first.details[..3].has(first.mistake.detail)
-  expect Set.of(requests[1..].map(request => mixup_of(request.mistake.source))) == Set.of(Mixup.all)
+  expect Set.of(requests[1..].map(request => kind_of(request.mistake.source)))
+    == Set.of(MistakeKind.all)
   for request in requests { expect request.mistake.detail is not :pace(_) | :town(_) }
 }
 
@@ -94,7 +95,7 @@ test "naming what each caller had in mind makes a perfect show" (seed: u64) {
   for _ in 0..caller_count {
     request = copy show.call().request
     named: Entry = match request.mistake.source {
-      :other_version(id) | :next_track(id) => :recording(id)
+      :other_version(id) | :track_beside(id) => :recording(id)
       :former_band(id) => :artist(id)
       :other_singer(id) => :person(id)
       :reissue(id) => :album(id)
