@@ -20,8 +20,9 @@ pub type App {
   pub readonly mode: Mode = :help,
   // The player's latest move in this call, which is what the caller is responding to.
   pub readonly latest: Move? = none,
-  // The recordings that the player has ruled out in this call.
-  pub readonly crossed_off: List<RecordingId> = [],
+  // The recordings that the player has crossed off with x in this call. The desk adds the wrong
+  // records to these.
+  pub readonly crossed_by_hand: List<RecordingId> = [],
   // What the player says that the caller is thinking of. It isn't judged until the call is won.
   pub readonly named: Entry? = none,
   // Why the last key did nothing, if that isn't obvious.
@@ -96,7 +97,7 @@ pub fn App.handle(edit self, event: Event) -> Bool uses nothing {
   claim if event is not :key(:char(_), :plain) {
     identical(@show, old @show)
       and (@mode == :quitting) == (old @mode == :quitting)
-      and @crossed_off == old @crossed_off
+      and @crossed_by_hand == old @crossed_by_hand
       and @named == old @named
   }
 
@@ -161,7 +162,7 @@ pub fn App.press(edit self, key: Key) -> Bool uses nothing {
   // Only x crosses off or restores, and only the record that p would offer.
   claim if @show.current == old @show.current {
     every id: RecordingId {
-      (@crossed_off.has(id) != (old @crossed_off).has(id))
+      (@crossed_by_hand.has(id) != (old @crossed_by_hand).has(id))
         == (key == :char('x') and offers(old self, :char('p'), :play(id)))
     }
   }
@@ -179,7 +180,7 @@ pub fn App.press(edit self, key: Key) -> Bool uses nothing {
   }
 
   // Each caller starts with nothing crossed off or named.
-  claim if @show.current != old @show.current { @crossed_off.is_empty() and @named is none }
+  claim if @show.current != old @show.current { @crossed_by_hand.is_empty() and @named is none }
 
   // Only n moves on, and only from a call that's over, to the next caller or else to the tally.
   claim if old @mode == :browsing and key == :char('n') and (old @show).call().status != :waiting {
@@ -264,10 +265,10 @@ fn App.offer_to_play(edit self) {
 
 fn App.toggle_crossing(edit self) {
   id = @take_recording() else return
-  if @crossed_off.has(id) {
-    @crossed_off.retain(other => other != id)
+  if @crossed_by_hand.has(id) {
+    @crossed_by_hand.retain(other => other != id)
   } else {
-    @crossed_off.push(id)
+    @crossed_by_hand.push(id)
   }
 }
 
@@ -308,7 +309,7 @@ fn App.move_on(edit self) {
   @show.take_next_call()
   @browser = Browser(@show.call().heard())
   @latest = none
-  @crossed_off.clear()
+  @crossed_by_hand.clear()
   @named = none
 }
 

@@ -32,12 +32,14 @@ pub fn call_panel(desk: Desk) {
 
 pub fn hearts(goodwill: Int) -> Text { "♥".repeat(goodwill) + "♡".repeat(full_goodwill - goodwill) }
 
-fn outcome(listeners: Int) -> Run {
-  if listeners > 0 {
-    run("+{listeners.with_commas()} listeners. ", good)
-  } else {
-    run("{listeners} listeners. ", bad)
-  }
+// The listeners that a call won or lost, as in +1,000 or -100.
+pub fn signed(listeners: Int) -> Text {
+  sign = if listeners > 0 { "+" } else { "" }
+  sign + listeners.with_commas()
+}
+
+fn listener_change(listeners: Int) -> Run {
+  run("{signed(listeners)} listeners. ", if listeners > 0 { good } else { bad })
 }
 
 fn conversation(desk: Desk) {
@@ -49,7 +51,7 @@ fn conversation(desk: Desk) {
 
   ui.text(desk.speech)
   if desk.ending is some(ending) {
-    ui.styled_text([outcome(ending.listeners), run(ending.explanation)])
+    ui.styled_text([listener_change(ending.listeners), run(ending.explanation)])
   }
 }
 

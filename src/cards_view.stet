@@ -1,7 +1,7 @@
 // The screens that open and close the show: how to play, and the listener tally.
 import extra/term_ui as ui
 import ./app { App }
-import ./call_view { hearts }
+import ./call_view { hearts, signed }
 import ./calls {
   Status, full_goodwill, listeners_lost, listeners_per_goodwill, mixup_bonus, question_cost,
   sharp_question_cost, wrong_record_cost,
@@ -75,7 +75,7 @@ table verdict(listeners: Int) -> Str {
   else   => "It's just you and the cleaner, and she has her own radio."
 }
 
-table outcome(status: Status) -> Str {
+table status_words(status: Status) -> Str {
   :waiting   => "still on hold"
   :delighted => "delighted"
   :hung_up   => "hung up"
@@ -92,14 +92,8 @@ pub fn tally_card(app: App) {
           ui.label(app.callers[turn].title, style: strong, width: :fixed(8))
           ui.label(show.library.recordings[call.request.answer].title, width: :fixed(26))
           ui.label(hearts(call.goodwill))
-          ui.label(outcome(call.status), width: :fixed(10))
-          sign = if call.listeners() > 0 { "+" } else { "" }
-          ui.label(
-            sign + call.listeners().with_commas(),
-            style: style,
-            align: :right,
-            width: :fixed(6),
-          )
+          ui.label(status_words(call.status), width: :fixed(10))
+          ui.label(signed(call.listeners()), style: style, align: :right, width: :fixed(6))
           if call.naming == :right { ui.label("★ bonus", style: accent) }
         })
       }

@@ -31,7 +31,7 @@ test "x takes the recording that p would, on every screen" {
   screen = player.types("x")
   _ = other.types("p")
   if other.app.mode is :offering(:move(:play(id))) {
-    expect player.app.crossed_off == [id] and player.app.mode == :browsing
+    expect player.app.crossed_by_hand == [id] and player.app.mode == :browsing
   } else {
     expect player.app == other.app and screen.contains(other.app.notice)
   }
@@ -75,5 +75,5 @@ test "once a call is over x does nothing, and the next starts with nothing cross
   ended = player.types("xgy" + each("", "f"))
   before = player.app
   expect player.types("x") == ended and player.app == before
-  expect not player.types("n").contains("⊘") and player.app.crossed_off.is_empty()
+  expect not player.types("n").contains("⊘") and player.app.crossed_by_hand.is_empty()
 }

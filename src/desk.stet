@@ -24,7 +24,7 @@ pub data Desk {
   caller: Caller,
   status: Status,
   goodwill: Int,
-  // The wrong records are among these, for good.
+  // Those that were crossed off by hand, and the wrong records, which stay crossed off for good.
   crossed_off: List<RecordingId>,
   named: Entry?,
   latest: Move?,
@@ -76,7 +76,7 @@ pub fn Desk.new(app: App) -> Desk {
     caller: app.caller(),
     status: call.status,
     goodwill: call.goodwill,
-    crossed_off: app.crossed_off + call.wrong_records,
+    crossed_off: app.crossed_by_hand + call.wrong_records,
     named: app.named,
     latest: app.latest,
     speech: speech(library.value, app.caller(), notes, call.status, app.latest),
@@ -121,7 +121,7 @@ spec fn differ_only_in_secrets(one: App, other: App) -> Bool {
     and identical(one.browser, other.browser)
     and one.mode == other.mode
     and one.latest == other.latest
-    and one.crossed_off == other.crossed_off
+    and one.crossed_by_hand == other.crossed_by_hand
     and one.named == other.named
     and one.notice == other.notice
     and call.status == :waiting
@@ -191,7 +191,7 @@ pub fn keys_keep_secrets(edit one: App, edit other: App, key: Key) -> ProofOnly<
     cases key == :char('p')
   }
 
-  prove one.crossed_off == other.crossed_off by {
+  prove one.crossed_by_hand == other.crossed_by_hand by {
     cases mode
     cases key == :char('x')
   }

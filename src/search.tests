@@ -17,7 +17,7 @@ test "s, x and m are just letters in a search" {
   var player = Player(1)
   screen = player.types("fm" + left + "/sxm")
   expect screen.contains("Name has: sxm_") and screen.contains("Recordings (0)")
-  expect player.app.crossed_off.is_empty() and player.app.named is none
+  expect player.app.crossed_by_hand.is_empty() and player.app.named is none
 }
 
 test "Ctrl-H takes the last letter off a search" {
