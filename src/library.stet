@@ -151,13 +151,67 @@ pub fn Library.albums_where(self, passes: fn(Album) -> Bool) -> List<AlbumId> {
   found
 }
 
+// The artists that pass a test.
+fn Library.artists_where(self, passes: fn(Artist) -> Bool) -> List<ArtistId> {
+  claim every id: ArtistId {
+    result.has(id) == (Int(id) < @artists.size and passes(@artists[id]))
+  }
+
+  var found = List<ArtistId>()
+  for id: ArtistId, artist in @artists {
+    if passes(artist) { found.push(id) }
+  }
+
+  found
+}
+
+// The five functions below are the links that a mistake can come from. Making a mistake and judging
+// a mix-up both go by them. A seed's callers depend on the order of their results.
+
 // The song's other recordings, earliest first.
 pub fn Library.other_versions(self, id: RecordingId) -> List<RecordingId> {
   claim every version: RecordingId, other in @recordings {
     result.has(version) == (version != id and other.original == @recordings[id].original)
   }
 
-  @recordings_where(other => other.original == id.original).filter(other => other != id)
+  original = id.original
+  @recordings_where(other => other.original == original).filter(other => other != id)
+}
+
+// The bands that the recording's singer had left by then. A solo act isn't a band.
+pub fn Library.former_bands(self, id: RecordingId) -> List<ArtistId> {
+  recording = @recordings[id]
+  earlier_acts = @artists_where(artist => {
+    artist.lineup.any(
+      stint => stint.person == recording.singer and stint.last_year < recording.year
+    )
+  })
+
+  earlier_acts.filter(act => act != recording.artist and not @artists[act].is_solo())
+}
+
+// Those who fronted the recording's band in other years.
+pub fn Library.other_singers(self, id: RecordingId) -> List<PersonId> {
+  @artists[id.artist].singers().map(stint => stint.person).filter(singer => singer != id.singer)
+}
+
+// The tracks just before and after the recording on its first album.
+pub fn Library.tracks_beside(self, id: RecordingId) -> List<RecordingId> {
+  spec order = @albums[@recordings[id].album].tracks
+  claim every track: RecordingId {
+    result.has(track) == any at in 1..order.size {
+      (order[at - 1] == id and order[at] == track) or (order[at - 1] == track and order[at] == id)
+    }
+  }
+
+  tracks = id.album.tracks
+  var found = List<RecordingId>()
+  for at in 1..tracks.size {
+    if tracks[at] == id { found.push(tracks[at - 1]) }
+    if tracks[at - 1] == id { found.push(tracks[at]) }
+  }
+
+  found
 }
 
 // The compilations that have this recording.

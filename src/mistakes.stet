@@ -81,8 +81,8 @@ fn from_other_versions(library: Library, id: RecordingId) -> List<Mistake> {
   claim every mistake in result { comes_from_link(library, id, mistake) }
 
   var found = List<Mistake>()
-  for version: RecordingId, other in library.recordings {
-    if version == id or other.original != id.original { continue }
+  for version in library.other_versions(id) {
+    other = library.recordings[version]
     for topic in [Topic.year, Topic.artist, Topic.singer, Topic.voice, Topic.genre, Topic.sound] {
       found.push(Mistake { detail: fact(other, topic), source: :other_version(version) })
     }
@@ -94,29 +94,17 @@ fn from_other_versions(library: Library, id: RecordingId) -> List<Mistake> {
 fn from_former_bands(library: Library, id: RecordingId) -> List<Mistake> {
   claim every mistake in result { comes_from_link(library, id, mistake) }
 
-  recording = library.recordings[id]
-  var found = List<Mistake>()
-  for band: ArtistId, artist in library.artists {
-    if band == recording.artist or artist.is_solo() { continue }
-    if artist.lineup.any(
-      stint => stint.person == recording.singer and stint.last_year < recording.year
-    ) {
-      found.push(Mistake { detail: :artist(band), source: :former_band(band) })
-    }
-  }
-
-  found
+  library.former_bands(id)
+    .map(band => Mistake { detail: :artist(band), source: :former_band(band) })
 }
 
 fn from_other_singers(library: Library, id: RecordingId) -> List<Mistake> {
   claim every mistake in result { comes_from_link(library, id, mistake) }
 
   var found = List<Mistake>()
-  for stint in id.artist.lineup {
-    if stint.role != :vocals or stint.person == id.singer { continue }
-    source = Source.other_singer(stint.person)
-    found.push(Mistake { detail: :singer(stint.person), source })
-    found.push(Mistake { detail: :voice(stint.person.voice), source })
+  for singer in library.other_singers(id) {
+    found.push(Mistake { detail: :singer(singer), source: :other_singer(singer) })
+    found.push(Mistake { detail: :voice(singer.voice), source: :other_singer(singer) })
   }
 
   found
@@ -126,10 +114,7 @@ fn from_tracks_beside(library: Library, id: RecordingId) -> List<Mistake> {
   claim every mistake in result { comes_from_link(library, id, mistake) }
 
   var found = List<Mistake>()
-  tracks = id.album.tracks
-  for at in 1..tracks.size {
-    if tracks[at - 1] != id and tracks[at] != id { continue }
-    track = if tracks[at] == id { tracks[at - 1] } else { tracks[at] }
+  for track in library.tracks_beside(id) {
     other = library.recordings[track]
     for topic in [Topic.subject, Topic.sound] {
       found.push(Mistake { detail: fact(other, topic), source: :track_beside(track) })
@@ -145,10 +130,9 @@ fn from_reissues(library: Library, id: RecordingId) -> List<Mistake> {
   }
 
   var found = List<Mistake>()
-  for compilation: AlbumId, album in library.albums {
-    if not album.is_compilation or not album.tracks.has(id) { continue }
-    found.push(Mistake { detail: :year(album.year), source: :reissue(compilation) })
-    found.push(Mistake { detail: :sleeve(album.sleeve), source: :reissue(compilation) })
+  for album in library.reissues(id) {
+    found.push(Mistake { detail: :year(album.year), source: :reissue(album) })
+    found.push(Mistake { detail: :sleeve(album.sleeve), source: :reissue(album) })
   }
 
   found

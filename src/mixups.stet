@@ -54,24 +54,12 @@ pub fn is_right_mixup(library: Library, request: Request, entry: Entry) -> Bool 
 
 fn is_related(library: Library, answer: RecordingId, entry: Entry) -> Bool {
   match entry {
-    :recording(id) => (id != answer and id.original == answer.original)
-      or are_neighbors(answer.album.tracks, answer, id)
-    :artist(id) => id != answer.artist
-      and not library.artists[id].is_solo()
-      and id.lineup.any(stint => stint.person == answer.singer and stint.last_year < answer.year)
-    :person(id) => id != answer.singer
-      and library.artists[answer.artist].singers().any(stint => stint.person == id)
-    :album(id) => id.is_compilation and id.tracks.has(answer)
+    :recording(id) =>
+      library.other_versions(answer).has(id) or library.tracks_beside(answer).has(id)
+    :artist(id) => library.former_bands(answer).has(id)
+    :person(id) => library.other_singers(answer).has(id)
+    :album(id) => library.reissues(answer).has(id)
   }
-}
-
-fn are_neighbors(tracks: [RecordingId], one: RecordingId, other: RecordingId) -> Bool {
-  for at in 1..tracks.size {
-    pair = (tracks[at - 1], tracks[at])
-    if pair == (one, other) or pair == (other, one) { return true }
-  }
-
-  false
 }
 
 // Every request has a right mix-up: the one that the caller really had in mind.
