@@ -72,6 +72,7 @@ pub fn App.new(seed: u64) -> App uses nothing {
   App.of(Show(seed))
 }
 
+// Starts the game on a given show, so that a test can play one that `Show.of` made.
 pub fn App.of(take show: Show) -> App {
   App { callers: cast(show.seed), browser: Browser(show.call().heard()), show }
 }

@@ -94,6 +94,8 @@ pub fn Show.new(seed: u64) -> Show uses nothing {
   }
 }
 
+// Makes a show of calls that are already lined up. It's apart from `new` so that a test can make
+// one that no seed gives, as secrets.tests does for its twin.
 pub fn Show.of(seed: u64, take library: Frozen<Library>, take calls: List<Call>) -> Show {
   proved require library.value.is_consistent() and are_ready(library.value, calls)
 
