@@ -2,7 +2,7 @@
 // library and what's been heard, so nothing here can cost goodwill or give an answer away.
 import ./details { Detail, Topic, fact, fits, misses }
 import ./entries { Entry, Link, link_to }
-import ./library { Library, Recording, RecordingId }
+import ./library { Library, RecordingId }
 
 pub table Shelf | title: Str {
   recordings    | "Recordings"

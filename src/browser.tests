@@ -1,6 +1,6 @@
 import random
 import ./discography { invent_library }
-import ./library { AlbumId }
+import ./library { AlbumId, Recording }
 import ./fixtures { beacon, beacon_cover, small_library }
 
 fn names(browser: Browser) -> List<Text> {

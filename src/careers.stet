@@ -1,6 +1,6 @@
 // Invents the musicians: bands whose singers leave, and what those singers did next.
 import random { Rng }
-import ./library { Artist, ArtistId, Genre, Library, Person, PersonId, Role, Stint, Town, Voice }
+import ./library { Artist, Genre, Library, Person, PersonId, Role, Stint, Town, Voice }
 import ./names { Names, pick }
 
 const band_count = 24

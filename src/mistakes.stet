@@ -1,6 +1,6 @@
 // The believable mistakes: each takes one detail from something that the recording is linked to.
 import ./details { Detail, Topic, fact, fits }
-import ./library { AlbumId, ArtistId, Library, PersonId, Recording, RecordingId }
+import ./library { AlbumId, ArtistId, Library, PersonId, RecordingId }
 
 pub type MistakeKind = other_version | former_band | other_singer | track_beside | reissue
 

@@ -4,7 +4,7 @@ import extra/tui { Key, Mods }
 import ./entries { Entry }
 import ./library { RecordingId }
 import ./player {
-  Player, any_keys, down, home, last_warning, left, pasted, too_small, unwrapped, record_warning,
+  Player, any_keys, down, home, last_warning, left, pasted, record_warning, too_small, unwrapped,
 }
 import ./shows { Move, Show, caller_count }
 

@@ -7,7 +7,7 @@ import ./cards_view { help_card, tally_card }
 import ./desk { Desk }
 import ./library_view { library_panel }
 import ./offer_view { with_offer }
-import ./palette { accent, bad, key_cap, muted, run, strong }
+import ./palette { accent, bad, key_cap, run, strong }
 import ./shows { caller_count }
 
 // The smallest terminal that every screen fits.

@@ -1,7 +1,7 @@
 // What the screen shows, that it fits 80 by 24, and what a terminal of another size changes.
 import ./details { Topic, fact }
 import ./player {
-  Player, any_keys, page_down, routes, too_small, unwrapped, record_warning, bottom_line,
+  Player, any_keys, bottom_line, page_down, record_warning, routes, too_small, unwrapped,
 }
 
 test "a record's line is sung above the caller's reply, until a question takes its place" {
