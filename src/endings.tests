@@ -2,6 +2,23 @@
 import ./player { Player, bottom_line, down, unwrapped }
 import ./shows { caller_count }
 
+test "the first call goes as README.md says" {
+  var player = Player(1)
+  opening = player.types("")
+  for words in ["Walter, a beekeeper", "about a coal mine", "green sleeve", "from 1970"] {
+    expect opening.contains(words)
+  }
+
+  expect player.types("s").contains("Suspects (10)")
+  expect unwrapped(player.selection()).starts_with("✓✓✓ Canary Blues 1970 The Paper Badgers")
+  expect player.types("m").contains("Your mix-up: Canary Blues by The Paper Badgers")
+  _ = player.types(down)
+  expect unwrapped(player.selection()).starts_with("✓✓✗ Canary Blues 1967")
+  expect player.types("p").contains("Play Canary Blues by The Wooden Postmen?")
+  expect player.types("y").contains("2,200 listeners")
+  expect player.types("n").contains("Caller 2 of 8")
+}
+
 test "the right record wins listeners and explains the mistake, and n takes the next call" {
   var player = Player(1)
   expect player.types("n").contains("Caller 1 of 8")
