@@ -82,17 +82,19 @@ These rules hold for every seed, whatever keys reach the game.
 - **The tally** follows the rules above exactly, and every call has a right mix-up. No caller is
   skipped, and nothing changes a call that's over.
 - **Each mistake** comes from one of the five links, a step or two from the right recording's page.
-- **A recording's ✓ and ✗ are true.** With no search, Recordings and Suspects list just what they
-  should, and the right record is always a suspect. A search in plain ASCII, with no space at its
-  ends, leaves just the titles that have it.
-- **No secret leaks** into what a call is drawn from. While a caller is on the line, that has only
-  what you've done and heard, and which questions are left.
+- **A recording's ✓ and ✗ are true.** Recordings lists just those that fit every filter. Suspects
+  lists just those that miss at most one heard detail, and the right record is always among them. A
+  search in plain ASCII, with no space at its ends, narrows either to just the titles that have it.
+- **The game keeps its secrets.** While a caller is on the line, the screen is told nothing of their
+  request but what they've said, which questions are left and which records you've played in vain.
 - **The library** has no singer outside their years with an act, no cover that isn't later than its
   original, and no recording that disagrees with its album, act or singer.
 - **A show depends on its seed alone,** and no key changes the library, the callers or a request.
 
-One rule is checked on every call: the answer must miss exactly one detail, and every other
-recording at least two. It's proved that no caller gets on the air without passing that check.
+## What's checked as it runs
+Each request is tried against the whole library as it's made. Its answer must miss exactly one
+detail, and every other recording at least two. It's proved that no caller gets on the air without
+passing that check.
 
 ## What's only tested
 - Getting each key from the terminal to the rules is only tested. That includes Enter following a
