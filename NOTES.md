@@ -5,7 +5,8 @@
    recording fits all but one of them, and that's the record they want. It misses exactly one
    detail, and every other recording misses two or more.
 2. **I can find out why they were wrong.** The mistaken detail comes from a link that I can follow
-   in the library, starting from the right recording. So every call has a mix-up that wins the bonus.
+   in the library, starting from the right recording. So every call has a mix-up that wins the
+   bonus.
 3. **Only a new question or a new wrong record costs goodwill.** Browsing, crossing off and naming a
    mix-up are free. The notes and the offer always give the same price for a question, and I never
    pay more than that.
@@ -29,14 +30,14 @@
     right. The topic of an unheard detail is no secret, since the notes show its question.
 12. **No paste, Backspace or resize** ever costs goodwill, confirms an offer or changes a call.
     Pasted text never acts as keys.
-13. **From 40 by 8 up, no caller hangs up unless the offer that I accepted warned of it.** A question
-    warns if it would take the last ♥. With 2 ♥ or 1 ♥ left, the offer of any record says "If wrong,
-    2 ♥, and they'll hang up", so the warning never gives away whether it's right.
+13. **From 40 by 8 up, no caller hangs up unless the offer that I accepted warned of it.** A
+    question warns if it would take the last ♥. With 2 ♥ or 1 ♥ left, the offer of any record says
+    "If wrong, 2 ♥, and they'll hang up", so the warning never gives away whether it's right.
 
 ## Other rules
 
 ### Callers
-- A caller always begins with the song's subject, and no two callers in a show want the same subject.
+- A caller always begins with the song's subject, and no two callers in a show want the same one.
 - The first caller has confused two versions of a song, within their opening three details. Every
   kind of mistake then turns up at least once, most often in the opening.
 - Between 4 and 30 recordings fit all but at most one of a caller's opening details.

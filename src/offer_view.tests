@@ -26,7 +26,7 @@ test "each offer says what it is, and any key but y cancels it and does nothing 
   }
 }
 
-test "y with Ctrl or Alt, or pasted, record_warning, cancels an offer and doesn't accept it" {
+test "y with Ctrl or Alt, or pasted, cancels an offer and doesn't accept it" {
   var player = Player(1)
   before = player.types("")
   _ = player.types("g")
